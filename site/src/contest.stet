@@ -1,0 +1,72 @@
+// A match: whose turn it is, what the score is, and who has won.
+import ./scoring { Lie, Round, Side }
+
+pub type Goal = Int where 1 <= it <= 21
+
+// The score isn't stored, so it can't disagree with the rounds that it comes from.
+pub type Match {
+  pub readonly goal: Goal,
+  pub readonly scored: List<Round>,
+  pub readonly round: Round,
+}
+  claim every round in @scored { round.is_complete() }
+
+pub fn Match.new(goal: Goal) -> Match {
+  claim result.score(:red) == 0 and result.score(:blue) == 0
+  claim result.thrower() == Side.red
+
+  Match { goal, scored: [], round: Round { first: :red } }
+}
+
+pub fn Match.score(self, side: Side) -> Int { @scored.sum(round => round.award(side)) }
+
+pub fn Match.winner(self) -> Side? {
+  claim if result is some(side) { @score(side) >= @goal }
+  claim (result is none) == (@score(:red) < @goal and @score(:blue) < @goal)
+
+  if @score(:red) >= @goal { return :red }
+  if @score(:blue) >= @goal { return :blue }
+  none
+}
+
+// Nobody throws while a round is waiting to be scored, or once the match is won.
+pub fn Match.thrower(self) -> Side? {
+  claim (result is none) == (@round.is_complete() or @winner() is not none)
+  claim if result is some(side) { @round.bags_left(side) > 0 }
+
+  if @round.is_complete() or @winner() is not none { return none }
+  @round.owner(@round.lies.size)
+}
+
+// Records a throw. `lies` says where each of the round's bags is now, with the new one last.
+pub fn Match.record_throw(edit self, lies: [Lie]) {
+  require @thrower() is not none and lies.size == @round.lies.size + 1
+  claim @round.lies.size == lies.size and @round.lies.last() == lies.last()
+  claim @thrower() != old @thrower()
+  claim @scored == old @scored and @goal == old @goal and @round.first == old @round.first
+
+  // A bag that has left the board never comes back, and never changes its worth.
+  claim every bag, was in old @round.lies {
+    @round.lies[bag] == if was == :on_board { lies[bag] } else { was }
+  }
+
+  before = @round.lies
+  after = List.filled_by(lies.size, bag => {
+    if bag < before.size and before[bag] != :on_board { before[bag] } else { lies[bag] }
+  })
+
+  @round = Round { first: @round.first, lies: after }
+}
+
+// Adds the round to the score and clears the board. Whoever scored throws first in the next.
+pub fn Match.score_round(edit self) {
+  require @round.is_complete()
+  claim every side: Side { @score(side) == old @score(side) + old @round.award(side) }
+  claim every side: Side { @score(side) >= old @score(side) }
+  claim @score(:red) == old @score(:red) or @score(:blue) == old @score(:blue)
+  claim @round.lies.is_empty() and @goal == old @goal
+  claim @round.first == (old @round.scorer() else old @round.first)
+
+  next = Round { first: @round.scorer() else @round.first }
+  @scored.push(replace(edit @round, next))
+}
