@@ -19,7 +19,13 @@ const firmness = 0.4
 pub data Bead { position: Vector, velocity: Vector = Vector {}, slick_way: Vector = Vector {} }
 
 // The beads are in rows. Seen from the slick side, columns count to the right and rows upward.
-pub data Bag { beads: List<Bead>, lie: Lie = :on_board, is_moving: Bool = true }
+// `presence` falls from 1 to 0 once the bag is out of play, and then it's no longer seen or moved.
+pub data Bag {
+  beads: List<Bead>,
+  lie: Lie = :on_board,
+  is_moving: Bool = true,
+  presence: F64 = 1.0,
+}
 
 // Where a bead is in a level bag that has this face down, measured from the bag's middle.
 pub fn flat_place(bead: Int, down: Face) -> Vector {
@@ -41,6 +47,13 @@ pub fn Bag.center(self) -> Vector {
   var total = Vector {}
   for bead in @beads { total += bead.position }
   total / F64(bead_count)
+}
+
+// The speed of the fastest bead.
+pub fn Bag.top_speed(self) -> F64 {
+  var squared = 0.0
+  for bead in @beads { squared = max(squared, bead.velocity.dot(bead.velocity)) }
+  squared.sqrt()
 }
 
 // The face that meets something which lies in this direction from the bead.

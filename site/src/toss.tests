@@ -1,0 +1,114 @@
+import random
+import ./throwing { Arc, Face, Spot }
+
+fn throw_at(across: Int, along: Int, arc: Arc, face: Face) -> Throw {
+  Throw { spot: Spot { across, along }, arc, face }
+}
+
+const slide = throw_at(0, 300, 35, :slick)
+const blocker = throw_at(0, 820, 45, :grippy)
+const hanger = throw_at(0, 890, 58, :grippy)
+const lob = throw_at(0, 990, 58, :grippy)
+
+fn bags_after(throws: [Throw]) -> List<Bag> {
+  var bags = List<Bag>()
+  for throw in throws { bags = play_out(bags, throw) }
+  bags
+}
+
+fn lies_after(throws: [Throw]) -> List<Lie> { bags_after(throws).map(thrown => thrown.lie) }
+
+fn place_of(thrown: Bag) -> Vector { board.from_yard(thrown.center()) }
+
+test "a bag slides as far as a block with its face's friction would" {
+  throw = throw_at(180, 150, each(35, 40, 50, 60), each(Face.slick, Face.grippy))
+  expect place_of(bags_after([throw])[0]).y.is_near(0.15 + Flight(throw).slide(), 0.03)
+}
+
+test "the slick face carries a bag into the hole from where the grippy face stops it" {
+  expect lies_after([slide]) == [:in_hole]
+  expect place_of(bags_after([Throw { ..slide, face: :grippy }])[0]).y < 0.35
+}
+
+test "a bag is removed if it falls short, misses the side or runs off the back" {
+  throw = each(
+    throw_at(0, -200, 22, :slick),
+    throw_at(420, 600, 45, :grippy),
+    throw_at(180, 700, 22, :slick),
+  )
+  expect lies_after([throw]) == [:removed]
+}
+
+test "a bag that lands on the front edge and droops to the grass is removed" {
+  expect lies_after([throw_at(0, 0, 55, :grippy)]) == [:removed]
+}
+
+test "a blocker stops a slide, but not a lob" {
+  expect lies_after([blocker, slide])[1] == :on_board
+  expect lies_after([blocker, lob]) == [:on_board, :in_hole]
+}
+
+test "a low slick throw shoves a blocker in, and a lower one can follow it" {
+  expect lies_after([blocker, throw_at(0, 300, 27, :slick)]) == [:in_hole, :on_board]
+
+  // At this speed the blocker often skips the hole, and a millimeter decides whether it does.
+  drives = List.filled_by(10, i => throw_at(0, 200 + 30 * i, 20, :slick))
+  expect drives.any(drive => lies_after([blocker, drive]) == [:in_hole, :in_hole])
+}
+
+test "a bag can fold over the rim and hang halfway in, and is still on the board" {
+  hanging = bags_after([hanger])[0]
+  expect hanging.lie == :on_board and hanging.is_folded()
+  expect hanging.beads.count(bead => board.from_yard(bead.position).z < 0.0) >= 12
+}
+
+test "a bag that drops past a hanging one drags it in, unless its grippy face holds it" {
+  slick_hanger = throw_at(0, 870, 60, :slick)
+  expect lies_after([slick_hanger]) == [:on_board]
+  expect lies_after([slick_hanger, lob]) == [:in_hole, :in_hole]
+  expect lies_after([hanger, lob]) == [:on_board, :in_hole]
+}
+
+test "a bag that nothing touches doesn't move" {
+  expect bags_after([hanger, throw_at(200, 200, 58, :slick)])[0] == bags_after([hanger])[0]
+}
+
+test "a bag that lands on another lies on top of it" {
+  pile = bags_after([blocker, blocker])
+  expect (place_of(pile[1]).z - place_of(pile[0]).z).is_near(2.0 * bag.bead_radius, 0.004)
+}
+
+test "a crowded round comes to rest with no bag torn, sunk or left in the air" (seed: u32) {
+  set_time_limit(120s)
+  var luck = random.new(seed), bags = List<Bag>()
+  for _ in 0..8 {
+    face = if luck.chance(0.4) { Face.slick } else { :grippy }
+    var toss = Toss(bags, throw_at(0, 780, luck.between(20, 60), face).wobbled(180, edit luck))
+    while not toss.is_over { toss.tick() }
+    expect toss.seconds() < 6.0
+    bags = toss.bags
+    expect_soundly_at_rest(bags.filter(thrown => thrown.lie == :on_board))
+  }
+}
+
+fn expect_soundly_at_rest(lying: [Bag]) {
+  for i, one in lying {
+    expect one.beads.all(bead => (bead.position - one.center()).length() < 0.1)
+    var support =
+      one.beads.map(bead => board.clearance(bead.position).distance - 0.015).min() else 1.0
+    expect support > -0.004
+    for j, other in lying {
+      if i == j { continue }
+      gap = gap_between(one, other)
+      expect gap > -0.01
+      support = min(support, gap)
+    }
+
+    expect support < 0.006
+  }
+}
+
+fn gap_between(one: Bag, other: Bag) -> F64 {
+  gaps = one.beads.flat_map(a => other.beads.map(b => (a.position - b.position).length() - 0.03))
+  gaps.min() else 1.0
+}
