@@ -1,39 +1,127 @@
+// The yard's canvas, and the controls that aim a throw.
 import browser
-import ./bag { Bag }
-import ./camera
+import ./camera { Lens, Pixel }
+import ./panels
 import ./picture/bags { SeenBag }
-import ./picture/scene { Scene }
-import ./throwing { Spot, Throw }
-import ./toss
+import ./picture/scene { Guide, Scene }
+import ./play
+import ./throwing { Arc, Face, Spot, Throw }
 
-// There's nothing to play yet, so this shows a few bags that have already been thrown.
-fn paint(canvas: HTMLCanvasElement) {
-  pen = canvas.get_context("2d") else return
-  var lying = List<Bag>()
-  for (across, along) in [(40, 1095), (-40, 700), (30, 640), (280, 300), (-30, 890)] {
-    throw = Throw {
-      spot: Spot { across, along },
-      arc: 58,
-      face: if across == 30 { :slick } else { :grippy },
-    }
+var spot = Spot { across: 0, along: 420 }
+var arc: Arc = 36
+var face = Face.slick
+var is_dragging = false
 
-    lying = toss.play_out(lying, throw)
+live aimed = Throw { spot: @spot, arc: @arc, face: @face }
+live shown = Scene { camera: camera.on_board, bags: seen_bags(), guides: guides() }
+
+fn seen_bags() -> List<SeenBag> {
+  var seen = List<SeenBag>()
+  for i, thrown in play.bags {
+    seen.push(SeenBag { bag: thrown, side: play.game.round.owner(i) })
   }
 
-  seen = List.filled_by(lying.size, i => SeenBag {
-    bag: lying[i],
-    side: if i % 2 == 0 { :red } else { :blue },
-  })
+  seen
+}
 
-  Scene { camera: camera.on_board, bags: seen }.draw(pen, 1280.0, 720.0)
+fn guides() -> List<Guide> {
+  if play.can_throw {
+    return [Guide { throw: @aimed, wobble: play.player_wobble, color: "#fff" }]
+  }
+
+  is_thinking =
+    play.game.thrower() == play.player.other() and play.bags.size == play.game.round.lies.size
+  if not is_thinking { return [] }
+  thought = play.thoughts.get(play.chosen else (play.thoughts.size - 1)) else return []
+  [Guide { throw: thought.plan.throw, wobble: play.opponent.wobble, color: "#9cc8ff" }]
+}
+
+fn aim_at(across: Int, along: Int) {
+  @spot = Spot { across: across.clamp(-450, 450), along: along.clamp(0, 1220) }
+}
+
+fn point(event: PointerEvent) {
+  lens = Lens(camera.on_board, event.width, event.height)
+  place = lens.point_on_board(Pixel { x: event.x, y: event.y }) else return
+  pointed = Spot.at(place)
+  aim_at(pointed.across, pointed.along)
+}
+
+// Paints a frame only when the scene or the canvas's size has changed.
+fn keep_painted(canvas: HTMLCanvasElement) {
+  pen = canvas.get_context("2d") else return
+  var painted: Scene? = none
+  var painted_size = (0.0, 0.0)
+  loop {
+    (width, height) = (F64(canvas.client_width), F64(canvas.client_height))
+    if width > 0.0 and height > 0.0 and (painted != @shown or painted_size != (width, height)) {
+      if painted_size != (width, height) {
+        density = window.device_pixel_ratio
+        canvas.width = (width * density).to_int_clamped(1, 16000)
+        canvas.height = (height * density).to_int_clamped(1, 16000)
+        pen.scale(density, density)
+      }
+
+      @shown.draw(pen, width, height)
+      painted = @shown
+      painted_size = (width, height)
+    }
+
+    _ = await Window.next_frame()
+  }
 }
 
 view Page() {
-  <canvas
-    width="1280"
-    height="720"
-    role="img"
-    aria-label="The board"
-    on.mount={paint(element)}
-  ></canvas>
+  <main class="yard dark">
+    <canvas
+      tabindex="0"
+      role="img"
+      aria-label="The board. Drag on it, or use the arrow keys, to aim."
+      on.mount={await keep_painted(element)}
+      on.pointerdown={
+        @is_dragging = true
+        point(event)
+      }
+      on.pointermove={if @is_dragging { point(event) }}
+      on.pointerup={@is_dragging = false}
+      on.pointercancel={@is_dragging = false}
+      on.keydown.left.prevent={aim_at(@spot.across - 20, @spot.along)}
+      on.keydown.right.prevent={aim_at(@spot.across + 20, @spot.along)}
+      on.keydown.up.prevent={aim_at(@spot.across, @spot.along + 20)}
+      on.keydown.down.prevent={aim_at(@spot.across, @spot.along - 20)}
+      on.keydown.space.prevent={play.throw_bag(@aimed)}
+    ></canvas>
+    <aside>
+      <h1>"Bags on the Board"</h1>
+      <panels.Scoreboard/>
+      <Controls/>
+      <panels.RivalsHead/>
+      <panels.NewMatch/>
+    </aside>
+  </main>
+}
+
+view Controls() {
+  <section class="stack">
+    <label>
+      "Arc: {@arc}°" <input type="range" aria-label="Arc" min="20" max="60" value={edit @arc}/>
+    </label>
+    <div class="segmented">
+      <button aria-pressed={@face == :slick} on.click={@face = :slick}>"Slick side down"</button>
+      <button aria-pressed={@face == :grippy} on.click={@face = :grippy}>"Grippy side down"</button>
+    </div>
+    if play.game.winner() is not none {
+      <button class="primary" on.click={play.start(play.opponent)}>"Play again"</button>
+    } else if play.game.round.is_complete() {
+      <button class="primary" on.click={play.score_round()}>"Score the round"</button>
+    } else {
+      <button class="primary" disabled={not play.can_throw} on.click={play.throw_bag(@aimed)}>
+        "Throw"
+      </button>
+    }
+    <small class="muted">
+      "Drag on the board to aim. Your bag lands in the ring, within {play.player_wobble / 10} cm. "
+      "The hole is 3 and the board is 1, and only the difference scores."
+    </small>
+  </section>
 }

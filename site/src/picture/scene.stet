@@ -1,11 +1,16 @@
 // One frame of the picture.
 import browser
 import ../camera { Camera, Lens }
+import ../flight { Flight }
+import ../throwing { Throw, Wobble }
 import ./backyard
 import ./bags { SeenBag }
-import ./brush { Brush }
+import ./brush { Brush, on_deck, ring }
 
-pub data Scene { camera: Camera, bags: List<SeenBag> }
+// A throw that someone has in mind.
+pub data Guide { throw: Throw, wobble: Wobble, color: Text }
+
+pub data Scene { camera: Camera, bags: List<SeenBag>, guides: List<Guide> }
 
 pub fn Scene.draw(self, pen: CanvasRenderingContext2D, width: F64, height: F64) {
   brush = Brush { pen, lens: Lens(@camera, width, height), width, height }
@@ -13,4 +18,21 @@ pub fn Scene.draw(self, pen: CanvasRenderingContext2D, width: F64, height: F64) 
   pen.line_cap = :round
   backyard.draw(brush)
   bags.draw_with_board(brush, @bags)
+  for guide in @guides { draw_guide(brush, guide) }
+}
+
+// Shows the end of the arc, the circle that the bag will land in, and its slide on a bare board.
+fn draw_guide(brush: Brush, guide: Guide) {
+  (path, spot) = (Flight(guide.throw), guide.throw.spot.local())
+  fall = List.filled_by(12, i => path.position_at(path.seconds * (1.0 - 0.03 * F64(i))))
+  stop = min(spot.y + path.slide(), 1.4)
+  tip = on_deck(spot.x, stop)
+  for (color, pixels) in [("#14281e66", 5.0), (guide.color[..], 2.5)] {
+    brush.stroke(fall, color, pixels)
+    brush.stroke(ring(spot, throwing.meters(guide.wobble)), color, pixels)
+    if stop - spot.y < 0.05 { continue }
+    brush.stroke([on_deck(spot.x, spot.y), tip], color, pixels)
+    barbs = [on_deck(spot.x - 0.025, stop - 0.04), tip, on_deck(spot.x + 0.025, stop - 0.04)]
+    brush.stroke(barbs, color, pixels)
+  }
 }

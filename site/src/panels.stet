@@ -1,0 +1,68 @@
+// What the page says about the match.
+import widgets/dialog
+import ./play
+import ./rival { Rival }
+import ./scoring { Side }
+
+fn news() -> Text {
+  if play.game.winner() is some(side) { return "{play.name_of(side)} won the match!" }
+  if play.game.thrower() is some(side) { return "{play.name_of(side)} to throw" }
+  scorer = play.game.round.scorer() else return "The bags cancel out"
+  "{play.name_of(scorer)} took the round by {play.game.round.award(scorer)}"
+}
+
+pub view Scoreboard() {
+  <section class="scores">
+    for side in Side.all {
+      <div class="score" class.blue={side == :blue}>
+        <span>{play.name_of(side)}</span>
+        <strong>"{play.game.score(side)}"</strong>
+        <small>
+          "{play.game.round.points(side)} this round · {play.game.round.bags_left(side)} left"
+        </small>
+      </div>
+    }
+  </section>
+  <p><b role="status">{news()}</b><span class="muted">" · first to {play.game.goal}"</span></p>
+}
+
+pub view RivalsHead() {
+  <section>
+    <h2>"In {play.opponent.title}'s head"</h2>
+    <small class="muted">
+      "Wobbles up to {play.opponent.wobble / 10} cm. Tries each throw {rival.tries_per_plan} times, "
+      "and rates it for points and position."
+    </small>
+    for i, thought in play.thoughts key i {
+      <p class="thought" class.chosen={play.chosen == i}>
+        <span>"{thought.plan.tactic.label}, {thought.plan.detail}"</span>
+        <span>{thought.worth().to_fixed(1)}</span>
+      </p>
+    }
+  </section>
+}
+
+pub view NewMatch() {
+  var is_open = false
+
+  <button on.click={@is_open = true}>"New match"</button>
+  if @is_open {
+    <dialog.Dialog aria-label="Choose a rival" on.close={@is_open = false}>
+      <div class="stack">
+        <h2>"Who will you play?"</h2>
+        for choice in Rival.all {
+          <button
+            on.click={
+              play.start(choice)
+              @is_open = false
+            }
+          >
+            {choice.title}
+          </button>
+          <small class="muted">"{choice.about}. Wobbles up to {choice.wobble / 10} cm."</small>
+        }
+        <button class="ghost" on.click={@is_open = false}>"Keep playing"</button>
+      </div>
+    </dialog.Dialog>
+  }
+}

@@ -1,0 +1,110 @@
+// The match that's being played, and the steps that move it on.
+import random
+import worker
+import ./bag { Bag }
+import ./contest { Match }
+import ./flight { Flight }
+import ./rival { Rival, Thought }
+import ./scoring { Side }
+import ./throwing { Throw, Wobble }
+import ./toss { Toss }
+
+pub const player = Side.red
+pub const player_wobble = 120
+const goal = 21
+
+// A landing is over in a blink, so it's shown at this share of its real speed.
+const landing_pace = 0.6
+
+pub var opponent = Rival.dee
+pub var game = Match(goal)
+pub var bags: List<Bag> = []
+pub var thoughts: List<Thought> = []
+pub var chosen: Int? = none
+pub var is_busy = false
+
+pub live can_throw = not @is_busy and @game.thrower() == player
+
+pub fn name_of(side: Side) -> Text {
+  if side == player { "You" } else { @opponent.title }
+}
+
+pub fn start(against: Rival) {
+  carry_on.stop()
+  @opponent = against
+  @game = Match(goal)
+  @is_busy = false
+  clear_board()
+}
+
+pub fn throw_bag(aimed: Throw) {
+  if @can_throw { carry_on(aimed) }
+}
+
+pub fn score_round() {
+  if @is_busy or not @game.round.is_complete() { return }
+  @game.score_round()
+  clear_board()
+  carry_on(none)
+}
+
+fn clear_board() {
+  @bags = []
+  @thoughts = []
+  @chosen = none
+}
+
+// Makes the player's throw, if there is one, and then the rival's, if that's next.
+action carry_on(aimed: Throw?) {
+  restart if running
+
+  @is_busy = true
+  if aimed is some(throw) { await pitch(throw, player_wobble) }
+  if @game.thrower() == player.other() {
+    reply = await think()
+    await pitch(reply, @opponent.wobble)
+  }
+
+  @is_busy = false
+}
+
+fn think() -> Throw {
+  @thoughts = []
+  @chosen = none
+  lying = @bags
+  wobble = @opponent.wobble
+  whim = F64(Random.below(1000)) / 1000.0
+  for idea in rival.plans(lying) {
+    found = await worker.run(() => rival.imagine(lying, idea, wobble, whim))
+    @thoughts.push(found else rival.imagine(lying, idea, wobble, whim))
+    await sleep(200ms)
+  }
+
+  best = rival.choose(@thoughts)
+  throw = @thoughts[best].plan.throw
+  @chosen = best
+  await sleep(700ms)
+  throw
+}
+
+// Both sides throw through this, and differ only in their wobble.
+fn pitch(aimed: Throw, wobble: Wobble) {
+  var luck = random.new(Random.below(1_000_000_000))
+  throw = aimed.wobbled(wobble, edit luck)
+  path = Flight(throw)
+  lying = @bags
+  var landing = Toss(lying, throw), seconds = 0.0
+  var last_frame = await Window.next_frame()
+  while not landing.is_over {
+    now = await Window.next_frame()
+
+    // A hidden tab gets no frames, so a long gap counts as a short one.
+    seconds += min(now - last_frame, 500.0) / 1000.0
+    last_frame = now
+    due = (seconds - path.handover_time()) * landing_pace
+    while not landing.is_over and landing.seconds() < due { landing.tick() }
+    @bags = if due < 0.0 { lying + [path.bag_at(seconds)] } else { landing.bags }
+  }
+
+  @game.record_throw(landing.bags.map(thrown => thrown.lie))
+}
