@@ -78,16 +78,62 @@ test "a bag that lands on another lies on top of it" {
   expect (place_of(pile[1]).z - place_of(pile[0]).z).is_near(2.0 * bag.bead_radius, 0.004)
 }
 
+test "a bag that has been removed is no longer seen, and isn't in the way of the next" {
+  miss = throw_at(420, 600, 45, :grippy)
+  bags = bags_after([miss, miss])
+  expect bags[0].presence == 0.0
+  expect bags[1] == bags[0]
+}
+
+test "a bag that touches the grass is removed, even if the board still holds the rest of it" {
+  var toss = Toss([], throw_at(0, 0, 55, :grippy))
+  while toss.bags[0].lie == :on_board and not toss.is_over { toss.tick() }
+  beads = toss.bags[0].beads
+  expect toss.bags[0].lie == :removed
+  expect (beads.map(bead => bead.position.z).min() else 1.0).is_near(0.015, 0.002)
+  expect beads.any(bead => board.from_yard(bead.position).z > 0.0 and bead.position.y > 0.0)
+}
+
 test "a crowded round comes to rest with no bag torn, sunk or left in the air" (seed: u32) {
   set_time_limit(120s)
+  expect_sound_round(Spot { across: 0, along: 780 }, seed)
+}
+
+// With too few passes under a squeeze, the seventh bag of this round ended 15 mm into another.
+test "a bag that's squeezed in a pile doesn't dent another" {
+  set_time_limit(120s)
+  expect_sound_round(Spot { across: 0, along: 780 }, 1294005600)
+}
+
+test "a round at an edge or a corner comes to rest as soundly" {
+  set_time_limit(120s)
+  (across, along) = each((0, 0), (-305, 600), (0, 1150), (305, 1220))
+  expect_sound_round(Spot { across, along }, 1)
+}
+
+// Throws eight bags at about the same spot, with all sorts of arcs and both faces.
+fn expect_sound_round(spot: Spot, seed: u32) {
   var luck = random.new(seed), bags = List<Bag>()
   for _ in 0..8 {
     face = if luck.chance(0.4) { Face.slick } else { :grippy }
-    var toss = Toss(bags, throw_at(0, 780, luck.between(20, 60), face).wobbled(180, edit luck))
-    while not toss.is_over { toss.tick() }
+    var toss = Toss(bags, Throw { spot, arc: luck.between(20, 60), face }.wobbled(180, edit luck))
+    while not toss.is_over { tick_and_watch_the_hole(edit toss) }
     expect toss.seconds() < 6.0
     bags = toss.bags
+    expect bags.all(thrown => (thrown.presence > 0.0) == (thrown.lie == :on_board))
     expect_soundly_at_rest(bags.filter(thrown => thrown.lie == :on_board))
+  }
+}
+
+// A bag mustn't earn three points by falling off an edge, or while some of it is still on top.
+fn tick_and_watch_the_hole(edit toss: Toss) {
+  lies_before = toss.bags.map(thrown => thrown.lie)
+  toss.tick()
+  for i, thrown in toss.bags {
+    if thrown.lie != :in_hole or lies_before[i] == :in_hole { continue }
+    places = thrown.beads.map(bead => board.from_yard(bead.position))
+    expect places.all(place => place.z < -0.015)
+    expect places.any(place => place.x.hypot(place.y - 0.99) < 0.076)
   }
 }
 
