@@ -33,15 +33,36 @@ pub type Toss {
   ticks: Int = 0,
   last_look: List<Vector> = [],
 }
+  // No bag that touches the ground is left to count as on the board.
+  claim if @is_over {
+    every thrown in @bags { is_off_ground_or_out(thrown) }
+  }
+
+spec fn is_off_ground_or_out(thrown: Bag) -> Bool {
+  thrown.lie != :on_board or not thrown.beads.any(bead => bead.position.z <= bag.bead_radius)
+}
+
+// No bag has come or gone, and one that had left the board is still where it was called.
+spec fn keeps_calls(before: [Bag], after: [Bag]) -> Bool {
+  after.size == before.size
+    and every i, was in before { was.lie == :on_board or after[i].lie == was.lie }
+}
 
 // `lying` has the round's earlier bags, in the order that they were thrown.
 pub fn Toss.new(lying: [Bag], throw: Throw) -> Toss {
+  claim identical(result.bags[..lying.size], lying) and result.bags.size == lying.size + 1
+  claim not result.is_over
+
   path = Flight(throw)
   Toss { bags: lying + [path.bag_at(path.handover_time())] }
 }
 
 // The round's bags after one more throw.
 pub fn play_out(lying: [Bag], throw: Throw) -> List<Bag> {
+  claim result.size == lying.size + 1
+  claim keeps_calls(lying, result[..lying.size])
+  claim every thrown in result { is_off_ground_or_out(thrown) }
+
   var toss = Toss(lying, throw)
   while not toss.is_over { toss.tick() }
   toss.bags
@@ -50,6 +71,8 @@ pub fn play_out(lying: [Bag], throw: Throw) -> List<Bag> {
 pub fn Toss.seconds(self) -> F64 { F64(@ticks) * tick_seconds }
 
 pub fn Toss.tick(edit self) {
+  claim keeps_calls(old @bags, @bags)
+
   // A fast bag takes several short steps, so that no bead can pass through anything.
   steps = (top_speed(@bags) * tick_seconds / contact.margin).ceil().to_int_clamped(1, 8)
   for _ in 0..steps { step(edit @bags, tick_seconds / F64(steps)) }
@@ -61,6 +84,9 @@ pub fn Toss.tick(edit self) {
 fn top_speed(bags: [Bag]) -> F64 { bags.map(thrown => thrown.top_speed()).max() else 0.0 }
 
 fn step(edit bags: [Bag], seconds: F64) {
+  claim keeps_calls(old bags, bags)
+  claim every thrown in bags { is_off_ground_or_out(thrown) }
+
   var contacts = contact.find_all(edit bags)
   for edit thrown in bags {
     if not thrown.is_moving { continue }
@@ -80,6 +106,8 @@ fn step(edit bags: [Bag], seconds: F64) {
 
   for edit thrown in bags {
     if thrown.is_moving { move(edit thrown, seconds) }
+    thrown.lie = judge(thrown)
+    if thrown.is_moving and thrown.lie != :on_board { fade(edit thrown, seconds) }
   }
 }
 
@@ -88,21 +116,30 @@ fn move(edit moving: Bag, seconds: F64) {
     for edit bead in moving.beads { bead.position += bead.velocity * seconds }
     moving.find_faces()
   }
+}
 
-  moving.lie = judge(moving)
-  if moving.lie == :on_board { return }
+fn fade(edit moving: Bag, seconds: F64) {
   moving.presence = max(0.0, moving.presence - seconds / fade_seconds)
   if moving.presence == 0.0 { moving.come_to_rest() }
 }
 
-// The referee's call, which is made after every step.
-fn judge(moving: Bag) -> Lie {
-  claim if moving.lie != :on_board { result == moving.lie }
-  claim if result == :on_board { not moving.beads.any(bead => is_on_grass(bead.position)) }
+// The referee's call, which is made on every bag after every step.
+fn judge(thrown: Bag) -> Lie {
+  claim if thrown.lie != :on_board { result == thrown.lie }
+  claim if result == :on_board { not thrown.beads.any(bead => is_on_grass(bead.position)) }
 
-  if moving.lie != :on_board { return moving.lie }
-  if moving.beads.any(bead => is_on_grass(bead.position)) { return :removed }
-  if has_dropped_through(moving) { :in_hole } else { :on_board }
+  // Nobody loses a bag that's clear of the grass, or gets three for one that's still on top.
+  claim if thrown.lie == :on_board and result == :removed {
+    thrown.beads.any(bead => bead.position.z < bag.bead_radius + 0.002)
+  }
+
+  claim if thrown.lie == :on_board and result == :in_hole {
+    thrown.beads.all(bead => board.from_yard(bead.position).z < 0.0)
+  }
+
+  if thrown.lie != :on_board { return thrown.lie }
+  if thrown.beads.any(bead => is_on_grass(bead.position)) { return :removed }
+  if has_dropped_through(thrown) { :in_hole } else { :on_board }
 }
 
 fn is_on_grass(bead: Vector) -> Bool { bead.z < bag.bead_radius + 0.001 }
@@ -114,6 +151,8 @@ fn has_dropped_through(moving: Bag) -> Bool {
 }
 
 fn Toss.end_if_still(edit self) {
+  proved require every thrown in @bags { is_off_ground_or_out(thrown) }
+
   look = @bags.flat_map(thrown => thrown.beads.map(bead => bead.position))
 
   // The longer this goes on, the more creeping counts as being still. A fall never does.
