@@ -10,8 +10,12 @@ pub type Match {
   pub readonly round: Round,
 }
   claim every round in @scored { round.is_complete() }
+  // Play stops as soon as a side reaches the goal, so the other side never does.
+  claim @score(:red) < @goal or @score(:blue) < @goal
+  claim @round.lies.is_empty() or (@score(:red) < @goal and @score(:blue) < @goal)
 
 pub fn Match.new(goal: Goal) -> Match {
+  claim result.goal == goal and result.round.lies.is_empty()
   claim result.score(:red) == 0 and result.score(:blue) == 0
   claim result.thrower() == Side.red
 
@@ -22,6 +26,7 @@ pub fn Match.score(self, side: Side) -> Int { @scored.sum(round => round.award(s
 
 pub fn Match.winner(self) -> Side? {
   claim if result is some(side) { @score(side) >= @goal }
+  claim if result is some(side) { @score(side) > @score(side.other()) }
   claim (result is none) == (@score(:red) < @goal and @score(:blue) < @goal)
 
   if @score(:red) >= @goal { return :red }
@@ -34,6 +39,13 @@ pub fn Match.thrower(self) -> Side? {
   claim (result is none) == (@round.is_complete() or @winner() is not none)
   claim if result is some(side) { @round.bags_left(side) > 0 }
 
+  // The side that's first throws when the two have as many bags left, and the other then catches
+  // up.
+  claim if result is some(side) {
+    @round.bags_left(side) - @round.bags_left(side.other())
+      == if side == @round.first { 0 } else { 1 }
+  }
+
   if @round.is_complete() or @winner() is not none { return none }
   @round.owner(@round.lies.size)
 }
@@ -44,6 +56,10 @@ pub fn Match.record_throw(edit self, lies: [Lie]) {
   claim @round.lies.size == lies.size and @round.lies.last() == lies.last()
   claim @thrower() != old @thrower()
   claim @scored == old @scored and @goal == old @goal and @round.first == old @round.first
+
+  // The new bag counts for the side whose turn it was.
+  claim if old @thrower() is some(side) { @round.lies_of(side).last() == lies.last() }
+  claim if old @thrower() is some(side) { @round.bags_left(side) == old @round.bags_left(side) - 1 }
 
   // A bag that has left the board never comes back, and never changes its worth.
   claim every bag, was in old @round.lies {
@@ -66,6 +82,7 @@ pub fn Match.score_round(edit self) {
   claim @score(:red) == old @score(:red) or @score(:blue) == old @score(:blue)
   claim @round.lies.is_empty() and @goal == old @goal
   claim @round.first == (old @round.scorer() else old @round.first)
+  claim if @winner() is none { @thrower() == @round.first }
 
   next = Round { first: @round.scorer() else @round.first }
   @scored.push(replace(edit @round, next))

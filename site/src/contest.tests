@@ -25,6 +25,16 @@ test "the match ends when a side reaches the goal or passes it" {
   expect contest.winner() == Side.red and contest.thrower() is none
 }
 
+test "a side that's behind can still win, and one point short isn't enough" {
+  var contest = Match(13)
+  play_round(edit contest, :in_hole, :removed)
+  play_round(edit contest, :removed, :in_hole)
+  expect contest.winner() is none and contest.thrower() == Side.blue
+  play_round(edit contest, :removed, :on_board)
+  expect contest.winner() == Side.blue and contest.thrower() is none
+  expect contest.score(:red) == 12 and contest.score(:blue) == 16
+}
+
 test "a later throw can move a bag on the board, but not one that has left it" {
   var contest = Match(21)
   contest.record_throw([:on_board])
