@@ -1,11 +1,20 @@
 // The yard's canvas, and the controls that aim a throw.
 import browser
 import ./camera { Lens, Pixel }
+import ./luck { Chance, Luck }
 import ./panels
 import ./picture/bags { SeenBag }
 import ./picture/scene { Guide, Scene }
 import ./play
 import ./throwing { Arc, Face, Spot, Throw }
+import ./contest
+
+with Luck = Chance {}
+
+// No handler can get around the claims on how a throw is made and recorded.
+claim never uses Luck.release except [play.pitch]
+claim never uses contest.Match.record_throw except [play.pitch]
+claim never uses play.pitch except [play.carry_on]
 
 var spot = Spot { across: 0, along: 420 }
 var arc: Arc = 36

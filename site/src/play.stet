@@ -1,9 +1,9 @@
 // The match that's being played, and the steps that move it on.
-import random
 import worker
 import ./bag { Bag }
 import ./contest { Match }
 import ./flight { Flight }
+import ./luck { Luck }
 import ./rival { Rival, Thought }
 import ./scoring { Side }
 import ./throwing { Throw, Wobble }
@@ -38,14 +38,14 @@ pub fn start(against: Rival) {
 }
 
 pub fn throw_bag(aimed: Throw) {
-  if @can_throw { carry_on(aimed) }
+  if @can_throw { carry_on(aimed, @opponent) }
 }
 
 pub fn score_round() {
   if @is_busy or not @game.round.is_complete() { return }
   @game.score_round()
   clear_board()
-  carry_on(none)
+  carry_on(none, @opponent)
 }
 
 fn clear_board() {
@@ -55,25 +55,34 @@ fn clear_board() {
 }
 
 // Makes the player's throw, if there is one, and then the rival's, if that's next.
-action carry_on(aimed: Throw?) {
+action carry_on(aimed: Throw?, against: Rival) {
   restart if running
+
+  // Each side throws what it chose, with the wobble that's stated for it.
+  claim before Luck.release(throw, wobble) {
+    if think called {
+      wobble == against.wobble and last think(against) returned reply and throw == reply
+    } else {
+      wobble == 120 and throw == aimed
+    }
+  }
 
   @is_busy = true
   if aimed is some(throw) { await pitch(throw, player_wobble) }
   if @game.thrower() == player.other() {
-    reply = await think()
-    await pitch(reply, @opponent.wobble)
+    reply = await think(against)
+    await pitch(reply, against.wobble)
   }
 
   @is_busy = false
 }
 
-fn think() -> Throw {
+fn think(against: Rival) -> Throw {
   @thoughts = []
   @chosen = none
   lying = @bags
-  wobble = @opponent.wobble
-  whim = F64(Random.below(1000)) / 1000.0
+  wobble = against.wobble
+  whim = Luck.whim()
   for idea in rival.plans(lying) {
     found = await worker.run(() => rival.imagine(lying, idea, wobble, whim))
     @thoughts.push(found else rival.imagine(lying, idea, wobble, whim))
@@ -89,20 +98,39 @@ fn think() -> Throw {
 
 // Both sides throw through this, and differ only in their wobble.
 fn pitch(aimed: Throw, wobble: Wobble) {
-  var luck = random.new(Random.below(1_000_000_000))
-  throw = aimed.wobbled(wobble, edit luck)
+  // The bag that flies and lands is the wobbled one, and there's no second try.
+  claim Luck.release.calls.size <= 1
+  claim before Flight.new(flown) { Luck.release(aimed, wobble) returned flown }
+  claim before Toss.new(_, landed) { Luck.release(aimed, wobble) returned landed }
+
+  // The match is told where the bags lay once that landing was over.
+  claim before Match.record_throw(_, lies) {
+    any Toss.tick(landed) returned _ {
+      landed.is_over and lies == landed.bags.map(thrown => thrown.lie)
+    }
+  }
+
+  throw = Luck.release(aimed, wobble)
   path = Flight(throw)
   lying = @bags
   var landing = Toss(lying, throw), seconds = 0.0
   var last_frame = await Window.next_frame()
   while not landing.is_over {
+    invariant not landing.is_over or any Toss.tick(landed) returned _ { identical(landed, landing) }
+
     now = await Window.next_frame()
 
     // A hidden tab gets no frames, so a long gap counts as a short one.
     seconds += min(now - last_frame, 500.0) / 1000.0
     last_frame = now
     due = (seconds - path.handover_time()) * landing_pace
-    while not landing.is_over and landing.seconds() < due { landing.tick() }
+    while not landing.is_over and landing.seconds() < due {
+      invariant not landing.is_over
+        or any Toss.tick(landed) returned _ { identical(landed, landing) }
+
+      landing.tick()
+    }
+
     @bags = if due < 0.0 { lying + [path.bag_at(seconds)] } else { landing.bags }
   }
 

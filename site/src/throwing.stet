@@ -42,12 +42,16 @@ pub fn Throw.shifted(self, across: Int, along: Int) -> Throw {
 // The furthest that a bag can come down from where it was aimed.
 pub type Wobble = Int where 0 <= it <= 1000
 
+// Whether a throw differs from the one that was meant only in its spot, and by no more than this.
+pub spec fn is_within_wobble(made: Throw, aimed: Throw, wobble: Int) -> Bool {
+  wide = made.spot.across - aimed.spot.across
+  long = made.spot.along - aimed.spot.along
+  wide * wide + long * long <= wobble * wobble and made.arc == aimed.arc and made.face == aimed.face
+}
+
 // What really leaves the hand. Each spot within the wobble is as likely as any other.
 pub fn Throw.wobbled(self, wobble: Wobble, edit luck: Rng) -> Throw {
-  spec wide = result.spot.across - @spot.across
-  spec long = result.spot.along - @spot.along
-  claim wide * wide + long * long <= wobble * wobble
-  claim result.arc == @arc and result.face == @face
+  claim is_within_wobble(result, self, wobble)
 
   loop {
     across = luck.between(-wobble, wobble)

@@ -1,0 +1,45 @@
+// What the page tests share.
+import test_tabs { BrowserTab, becomes_true, css, open_tab }
+import ./luck { Luck }
+import ./throwing { Spot, Throw, Wobble }
+
+// Every throw is true, unless the test says where it comes down with `come_down`.
+pub data SteadyHands {}
+
+pub const steady_whim = 0.3
+
+pub SteadyHands is Luck {
+  fn release(self, aimed: Throw, _wobble: Wobble) -> Throw { aimed }
+  fn whim(self) -> F64 { steady_whim }
+}
+
+pub const on_grass = Throw { spot: Spot { across: 900, along: 300 }, arc: 58, face: :grippy }
+
+// A throw that stops on the board about where it lands.
+pub fn dropped_at(across: Int, along: Int) -> Throw {
+  Throw { spot: Spot { across, along }, arc: 58, face: :grippy }
+}
+
+// The next throws are these, whatever is aimed.
+pub fn come_down(throws: [Throw]) {
+  for throw in throws { Luck.release.answer_next(throw) }
+}
+
+// Every frame has to be painted, so a match is much quicker with few of them.
+pub fn open_yard() -> BrowserTab {
+  tab = open_tab("/")
+  tab.set_frame_rate(2)
+  tab
+}
+
+// Throws, and waits for the rival's answer if there is one.
+pub fn take_turn(tab: BrowserTab) {
+  tab.click("Throw")
+  wait_for_turn(tab)
+}
+
+pub fn wait_for_turn(tab: BrowserTab) {
+  expect becomes_true(60s, () => tab.is_enabled(css("button.primary")))
+}
+
+pub fn tallies(tab: BrowserTab) -> List<Text> { tab.texts(css(".score small")) }
