@@ -78,6 +78,8 @@ action carry_on(aimed: Throw?, against: Rival) {
 }
 
 fn think(against: Rival) -> Throw {
+  claim any rival.choose(rated) returned best { result == rated[best].plan.throw }
+
   @thoughts = []
   @chosen = none
   lying = @bags

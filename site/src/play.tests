@@ -28,3 +28,25 @@ test "a bag lands where its wobble takes it, and not where it was aimed" {
   take_turn(tab)
   expect tallies(tab) == ["3 this round · 2 left", "1 this round · 2 left"]
 }
+
+test "the rival throws the plan that the panel marks, which is the one that it rates highest" {
+  set_time_limit(120s)
+  blocker = dropped_at(0, 820)
+  tab = open_yard()
+  tab.click("New match")
+  tab.click("June")
+  come_down([blocker])
+  take_turn(tab)
+
+  lying = toss.play_out([], blocker)
+  rated = rival.plans(lying).map(idea => rival.imagine(lying, idea, 80, helpers.steady_whim))
+  expect tab.texts(css(".thought span:first-child")) == [
+    "Slide it in, up the middle", "Block, near the hole", "Block, down the lane",
+    "Over the top, at the hole", "Push, gently", "Push, hard",
+  ]
+
+  expect tab.texts(css(".thought span:last-child")) == rated.map(it => it.worth().to_fixed(1))
+  best = rated.max_by(it => it.worth()) else panic("it always has plans")
+  expect tab.texts(css(".thought.chosen span:first-child")) == ["Over the top, at the hole"]
+  expect best.plan.tactic == :over and Luck.release.calls[1].args.aimed == best.plan.throw
+}

@@ -67,14 +67,22 @@ pub fn is_in_lane(thrown: Bag) -> Bool {
 
 // The first try is true, and the others spiral out to the edge of the wobble. `whim`, from 0 to 1,
 // turns that spiral, so that the rival doesn't always settle a close call in the same way.
-pub fn imagine(lying: [Bag], idea: Plan, wobble: Wobble, whim: F64) -> Thought {
-  outcomes = List.filled_by(tries_per_plan, i => {
+fn tries_of(aimed: Throw, wobble: Wobble, whim: F64) -> List<Throw> {
+  claim result.size == 7
+  claim every tried in result { tried.arc == aimed.arc and tried.face == aimed.face }
+
+  List.filled_by(tries_per_plan, i => {
     angle = tau * (whim + 0.382 * F64(i))
     reach = throwing.meters(wobble) * (F64(i) / F64(tries_per_plan - 1)).sqrt()
     miss = Spot.at(Vector(angle.cos(), angle.sin(), 0.0) * reach)
-    toss.play_out(lying, idea.throw.shifted(miss.across, miss.along))
+    aimed.shifted(miss.across, miss.along)
   })
+}
 
+pub fn imagine(lying: [Bag], idea: Plan, wobble: Wobble, whim: F64) -> Thought {
+  claim result.plan == idea
+
+  outcomes = tries_of(idea.throw, wobble, whim).map(tried => toss.play_out(lying, tried))
   is_last_bag = lying.size + 1 == bags_per_round
   Thought {
     plan: idea,
@@ -107,7 +115,11 @@ fn lead(bags: [Bag], own: Int, measure: fn([Bag]) -> F64) -> F64 {
 }
 
 // A thought's worth in hundredths of a point, by which thoughts are compared.
-fn Thought.rank(self) -> Int { (100.0 * @worth()).round().to_int_clamped() }
+fn Thought.rank(self) -> Int {
+  claim if @worth().abs() <= 100.0 { (F64(result) - 100.0 * @worth()).abs() <= 0.501 }
+
+  (100.0 * @worth()).round().to_int_clamped()
+}
 
 // The position of the thought to act on.
 pub fn choose(thoughts: [Thought]) -> Int {
