@@ -1,4 +1,5 @@
-import test_tabs { becomes_true, css, open_tab, wait }
+import test_tabs { BrowserTab, becomes_true, css, open_tab, wait }
+import ./helpers { SteadyHands, canvas, open_yard, pixel_of, tallies }
 
 test "a player who throws every bag away loses the round by all that the rival has" with test_tabs {
   set_time_limit(120s)
@@ -36,4 +37,101 @@ test "the board stands on a lawn" with test_tabs {
   grass = tab.color_at(css("canvas"), 60.0, 500.0)
   wood = tab.color_at(css("canvas"), 440.0, 600.0)
   expect grass.g > grass.r and wood.r > wood.g
+}
+
+fn point_at(tab: BrowserTab, across: Int, along: Int) {
+  pixel = pixel_of(tab, across, along)
+  tab.point_at(canvas(), pixel.x, pixel.y)
+}
+
+fn first_aim() -> Throw { Luck.release.calls[0].args.aimed }
+
+// A pixel is about 5 mm of the board's length on a desktop, and 9 on a phone.
+fn is_aimed_at(across: Int, along: Int) -> Bool {
+  found = first_aim().spot
+  (found.across - across).abs() <= 9 and (found.along - along).abs() <= 9
+}
+
+test "a drag aims where it ends, and the pointer then moves freely"
+    with test_tabs, Luck = SteadyHands {} {
+  tab = open_yard()
+  point_at(tab, -200, 200)
+  tab.pointer_down()
+  point_at(tab, 150, 800)
+  tab.pointer_up()
+  point_at(tab, -100, 500)
+  tab.click("Throw")
+  expect is_aimed_at(150, 800)
+}
+
+test "a press aims without a drag" with test_tabs, Luck = SteadyHands {} {
+  tab = open_yard()
+  point_at(tab, -200, 200)
+  tab.pointer_down()
+  tab.pointer_up()
+  tab.click("Throw")
+  expect is_aimed_at(-200, 200)
+}
+
+test "a finger aims on a phone, and doesn't scroll the page" with test_tabs, Luck = SteadyHands {} {
+  tab = open_yard()
+  tab.resize(390, 600, pixel_ratio: 3.0)
+  (from, to) = (pixel_of(tab, 100, 100), pixel_of(tab, -150, 900))
+  tab.finger_down(canvas(), from.x, from.y)
+  tab.finger_move(canvas(), to.x, to.y)
+  tab.finger_up()
+  tab.click("Throw")
+  expect is_aimed_at(-150, 900)
+}
+
+test "a drag that leaves the board aims just beside it" with test_tabs, Luck = SteadyHands {} {
+  (across, along, nearest) = each(
+    (-700, -100, Spot { across: -450, along: 0 }),
+    (700, 1600, Spot { across: 450, along: 1220 }),
+  )
+
+  tab = open_yard()
+  point_at(tab, 0, 600)
+  tab.pointer_down()
+  point_at(tab, across, along)
+  tab.pointer_up()
+  tab.click("Throw")
+  expect first_aim().spot == nearest
+}
+
+test "the arrow keys aim, and Space throws only in the player's turn"
+    with test_tabs, Luck = SteadyHands {} {
+  tab = open_yard()
+  for key in ["right", "right", "right", "left", "down", "down", "down", "down", "up", "space"] {
+    tab.press_in(canvas(), key)
+  }
+
+  expect first_aim() == Throw { spot: Spot { across: 40, along: 360 }, arc: 36, face: :slick }
+  tab.press("space")
+  expect becomes_true(10s, () => tab.is_visible("Dee to throw"))
+  tab.press("space")
+  expect Luck.release.calls.size == 1 and tab.is_disabled("Throw")
+}
+
+test "the bag is thrown with the chosen arc and face" with test_tabs, Luck = SteadyHands {} {
+  set_time_limit(120s)
+
+  // From the opening aim, only the slick face at a middling arc slides into the hole.
+  (degrees, button, landed_on, points) = each(
+    (36, "Slick side down", Face.slick, 3),
+    (36, "Grippy side down", Face.grippy, 1),
+    (60, "Slick side down", Face.slick, 1),
+    (20, "Slick side down", Face.slick, 0),
+  )
+
+  tab = open_yard()
+  tab.click("Grippy side down")
+  tab.click(button)
+  tab.type("Arc", "{degrees}")
+  expect tab.texts(css("[aria-pressed=true]")) == [button]
+  expect tab.has_text(css("label"), "Arc: {degrees}°")
+  tab.click("Throw")
+  expect first_aim().arc == degrees and first_aim().face == landed_on
+  expect becomes_true(10s, () => tab.is_visible("Dee to throw"))
+  expect tallies(tab)[0] == "{points} this round · 3 left"
 }

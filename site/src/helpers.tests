@@ -1,7 +1,10 @@
 // What the page tests share.
 import test_tabs { BrowserTab, becomes_true, css, open_tab }
+import ./board
+import ./camera { Lens, Pixel }
 import ./luck { Luck }
 import ./throwing { Spot, Throw, Wobble }
+import ./vector { Vector }
 
 // Every throw is true, unless the test says where it comes down with `come_down`.
 pub data SteadyHands {}
@@ -43,3 +46,12 @@ pub fn wait_for_turn(tab: BrowserTab) {
 }
 
 pub fn tallies(tab: BrowserTab) -> List<Text> { tab.texts(css(".score small")) }
+
+pub fn canvas() -> Text { css("canvas") }
+
+// Where the canvas shows a place on the board, or a point `height` meters over it.
+pub fn pixel_of(tab: BrowserTab, across: Int, along: Int, height: F64 = 0.0) -> Pixel {
+  size = tab.bounding_box(canvas())
+  place = Spot { across, along }.local() + Vector { z: height }
+  Lens(camera.on_board, size.width, size.height).pixel(board.to_yard(place))
+}
