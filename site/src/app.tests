@@ -108,7 +108,7 @@ test "the arrow keys aim, and Space throws only in the player's turn"
 
   expect first_aim() == Throw { spot: Spot { across: 40, along: 360 }, arc: 36, face: :slick }
   tab.press("space")
-  expect becomes_true(10s, () => tab.is_visible("Dee to throw"))
+  helpers.wait_for_moment(() => tab.is_visible("Dee to throw"))
   tab.press("space")
   expect Luck.release.calls.size == 1 and tab.is_disabled("Throw")
 }
@@ -132,6 +132,6 @@ test "the bag is thrown with the chosen arc and face" with test_tabs, Luck = Ste
   expect tab.has_text(css("label"), "Arc: {degrees}°")
   tab.click("Throw")
   expect first_aim().arc == degrees and first_aim().face == landed_on
-  expect becomes_true(10s, () => tab.is_visible("Dee to throw"))
+  helpers.wait_for_moment(() => tab.is_visible("Dee to throw"))
   expect tallies(tab)[0] == "{points} this round · 3 left"
 }

@@ -1,5 +1,5 @@
 // What the page tests share.
-import test_tabs { BrowserTab, becomes_true, css, open_tab }
+import test_tabs { BrowserTab, becomes_true, css, open_tab, wait }
 import ./board
 import ./camera { Lens, Pixel }
 import ./luck { Luck }
@@ -16,6 +16,7 @@ pub SteadyHands is Luck {
   fn whim(self) -> F64 { steady_whim }
 }
 
+pub const in_hole = Throw { spot: Spot { across: 0, along: 990 }, arc: 58, face: :grippy }
 pub const on_grass = Throw { spot: Spot { across: 900, along: 300 }, arc: 58, face: :grippy }
 
 // A throw that stops on the board about where it lands.
@@ -54,4 +55,14 @@ pub fn pixel_of(tab: BrowserTab, across: Int, along: Int, height: F64 = 0.0) -> 
   size = tab.bounding_box(canvas())
   place = Spot { across, along }.local() + Vector { z: height }
   Lens(camera.on_board, size.width, size.height).pixel(board.to_yard(place))
+}
+
+// `becomes_true` can step right over something that lasts only a second or two.
+pub fn wait_for_moment(is_reached: fn() -> Bool) {
+  for _ in 0..200 {
+    if is_reached() { break }
+    wait(100ms)
+  }
+
+  expect is_reached()
 }

@@ -23,6 +23,9 @@ pub var thoughts: List<Thought> = []
 pub var chosen: Int? = none
 pub var is_busy = false
 
+// Between throws, the bags that are shown are the ones that are counted.
+tested claim @is_busy or @bags.map(thrown => thrown.lie) == @game.round.lies
+
 pub live can_throw = not @is_busy and @game.thrower() == player
 
 pub fn name_of(side: Side) -> Text {

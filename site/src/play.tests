@@ -1,5 +1,8 @@
-import test_tabs { css }
-import ./helpers { SteadyHands, come_down, dropped_at, on_grass, open_yard, take_turn, tallies }
+import test_tabs { BrowserTab, css, role, wait }
+import ./helpers {
+  SteadyHands, come_down, dropped_at, in_hole, on_grass, open_yard, take_turn, tallies,
+  wait_for_turn,
+}
 
 with test_tabs, Luck = SteadyHands {}
 
@@ -49,4 +52,93 @@ test "the rival throws the plan that the panel marks, which is the one that it r
   best = rated.max_by(it => it.worth()) else panic("it always has plans")
   expect tab.texts(css(".thought.chosen span:first-child")) == ["Over the top, at the hole"]
   expect best.plan.tactic == :over and Luck.release.calls[1].args.aimed == best.plan.throw
+}
+
+fn status(tab: BrowserTab) -> Text { tab.texts(role(:status)).join("|") }
+fn scores(tab: BrowserTab) -> List<Text> { tab.texts(css(".score strong")) }
+
+// Plays until the round can be scored. `first` has the throws of the side that throws first.
+fn play_round(tab: BrowserTab, first: [Throw], second: [Throw]) {
+  for i in 0..4 { come_down([first[i], second[i]]) }
+  wait_for_turn(tab)
+  for _ in 0..4 { take_turn(tab) }
+}
+
+const all_in: List<Throw> = List.filled(4, in_hole)
+const all_out: List<Throw> = List.filled(4, on_grass)
+
+test "the player wins at 21 and not at 20, and can then play again" {
+  set_time_limit(300s)
+  tab = open_yard()
+  expect status(tab) == "You to throw" and tab.is_visible("· first to 21")
+  play_round(tab, all_in, all_out)
+  expect status(tab) == "You took the round by 12" and scores(tab) == ["0", "0"]
+  tab.click("Score the round")
+
+  play_round(tab, all_in, [on_grass, on_grass, in_hole, dropped_at(200, 300)])
+  expect tallies(tab) == ["12 this round · 0 left", "4 this round · 0 left"]
+  expect status(tab) == "You took the round by 8"
+  tab.click("Score the round")
+  expect scores(tab) == ["20", "0"] and status(tab) == "You to throw"
+
+  play_round(tab, [on_grass, on_grass, on_grass, dropped_at(200, 300)], all_out)
+  tab.click("Score the round")
+  expect scores(tab) == ["21", "0"] and status(tab) == "You won the match!"
+  expect_no_more_throws(tab)
+
+  tab.click("Play again")
+  expect scores(tab) == ["0", "0"] and status(tab) == "You to throw"
+  expect tab.is_enabled("Throw") and tab.is_visible("· first to 21")
+}
+
+test "the rival throws first once it has scored, even after a tie, and can win" {
+  set_time_limit(300s)
+  tab = open_yard()
+  tab.click("New match")
+  tab.click("Walt")
+  play_round(tab, all_out, all_in)
+  expect status(tab) == "Walt took the round by 12"
+  tab.click("Score the round")
+  expect scores(tab) == ["0", "12"] and status(tab) == "Walt to throw"
+
+  play_round(tab, all_in, all_in)
+  expect status(tab) == "The bags cancel out"
+  tab.click("Score the round")
+  expect scores(tab) == ["0", "12"] and status(tab) == "Walt to throw"
+
+  play_round(tab, all_in, all_out)
+  tab.click("Score the round")
+  expect scores(tab) == ["0", "24"] and status(tab) == "Walt won the match!"
+  expect tab.texts(css(".score span")) == ["You", "Walt"]
+  expect_no_more_throws(tab)
+
+  // A wobble shows who threw each bag.
+  wobbles = Luck.release.calls.map(call => Int(call.args.wobble))
+  expect wobbles.chunks(2).map(pair => (pair[0], pair[1]))
+    == List.filled(4, (120, 260)) + List.filled(8, (260, 120))
+
+  tab.click("Play again")
+  expect scores(tab) == ["0", "0"] and tab.is_visible("In Walt's head")
+}
+
+fn expect_no_more_throws(tab: BrowserTab) {
+  thrown = Luck.release.calls.size
+  tab.press_in(helpers.canvas(), "space")
+  wait(10s)
+  expect Luck.release.calls.size == thrown and not tab.is_visible("Throw")
+}
+
+test "a new match stops the rival, whether it's thinking, has chosen or has thrown" {
+  set_time_limit(120s)
+  tab = open_yard()
+  tab.click("Throw")
+  (rows, thrown) = each((".thought", 1), (".thought.chosen", 1), (".thought.chosen", 2))
+  helpers.wait_for_moment(() => tab.count(css(rows)) > 0 and Luck.release.calls.size == thrown)
+  expect status(tab) == "Dee to throw"
+  tab.click("New match")
+  tab.click("June")
+  wait(10s)
+  expect Luck.release.calls.size == thrown and tab.count(css(".thought")) == 0
+  expect tallies(tab) == ["0 this round · 4 left", "0 this round · 4 left"]
+  expect tab.is_enabled("Throw")
 }
