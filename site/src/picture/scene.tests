@@ -1,0 +1,106 @@
+import test_tabs { BrowserTab, TestColor, css, wait }
+import ../helpers { SteadyHands, come_down, dropped_at, in_hole, on_grass, open_yard, take_turn }
+import ../luck { Luck }
+import ../throwing { Spot }
+import ../toss
+import ../board
+
+with test_tabs, Luck = SteadyHands {}
+
+fn color_over(tab: BrowserTab, across: Int, along: Int, height: F64 = 0.0) -> TestColor {
+  pixel = helpers.pixel_of(tab, across, along, height: height)
+  tab.color_at(helpers.canvas(), pixel.x, pixel.y)
+}
+
+// The top of the bag that this throw leaves, a little to one side of any stripe.
+fn color_of_bag(tab: BrowserTab, throw: Throw) -> TestColor {
+  bead = toss.play_out([], throw)[0].beads[8]
+  lies_at = Spot.at(board.from_yard(bead.position))
+  color_over(tab, lies_at.across, lies_at.along, height: 0.03)
+}
+
+fn is_red(color: TestColor) -> Bool { color.r > 2 * color.g and color.r > 2 * color.b }
+fn is_blue(color: TestColor) -> Bool { color.b > 2 * color.r and color.b > color.g }
+
+fn wait_for_paint() { wait(1s) }
+
+// These lie clear of the lines that show the opening aim.
+const on_left = dropped_at(-210, 200)
+const on_right = dropped_at(210, 700)
+
+test "the player's bags are red and the rival's are blue, whoever throws first" {
+  set_time_limit(120s)
+  tab = open_yard()
+  expect tab.texts(css(".score.blue span")) == ["Dee"]
+  come_down([on_left, on_right])
+  take_turn(tab)
+  wait_for_paint()
+  expect is_red(color_of_bag(tab, on_left)) and is_blue(color_of_bag(tab, on_right))
+
+  for _ in 0..3 {
+    come_down([on_grass, in_hole])
+    take_turn(tab)
+  }
+
+  // The board is cleared, and the rival opens the next round.
+  come_down([on_left, on_right, on_grass])
+  tab.click("Score the round")
+  helpers.wait_for_turn(tab)
+  wait_for_paint()
+  expect is_blue(color_of_bag(tab, on_left)) and not is_blue(color_of_bag(tab, on_right))
+  take_turn(tab)
+  wait_for_paint()
+  expect is_blue(color_of_bag(tab, on_left)) and is_red(color_of_bag(tab, on_right))
+}
+
+test "a bag shows its bright slick face when it has landed on the grippy one" {
+  set_time_limit(120s)
+  slick_down = Throw { ..dropped_at(210, 200), face: :slick }
+  tab = open_yard()
+  come_down([on_left, on_grass, slick_down, on_grass])
+  for _ in 0..2 { take_turn(tab) }
+  wait_for_paint()
+  (slick, grippy) = (color_of_bag(tab, on_left), color_of_bag(tab, slick_down))
+  expect is_red(slick) and is_red(grippy) and slick.r > grippy.r + 20
+}
+
+test "bags that fall on the grass or through the hole leave the picture" {
+  set_time_limit(120s)
+  beside = dropped_at(-480, 500)
+  tab = open_yard()
+  wait_for_paint()
+  (grass, hole) = (color_of_bag(tab, beside), color_over(tab, 20, 980))
+  expect grass.g > grass.r and hole.r + hole.g + hole.b < 100
+  come_down([beside, in_hole])
+  take_turn(tab)
+  wait_for_paint()
+  expect helpers.tallies(tab) == ["0 this round · 3 left", "3 this round · 3 left"]
+  expect color_of_bag(tab, beside) == grass and color_over(tab, 20, 980) == hole
+}
+
+// Whether a ring of this color passes to the left and right of a spot, at this distance.
+fn has_ring(tab: BrowserTab, spot: Spot, radius: Int, color: TestColor) -> Bool {
+  [-radius, radius].all(offset => {
+    seen = color_over(tab, spot.across + offset, spot.along)
+    (seen.r - color.r).abs() + (seen.g - color.g).abs() + (seen.b - color.b).abs() < 30
+  })
+}
+
+test "the rings show each side's aim, and are as wide as its wobble" {
+  set_time_limit(120s)
+  (white, pale_blue) = (TestColor { r: 255, g: 255, b: 255 }, TestColor { r: 156, g: 200, b: 255 })
+  tab = open_yard()
+  tab.click("New match")
+  tab.click("June")
+  for _ in 0..3 { tab.press_in(helpers.canvas(), "right") }
+  wait_for_paint()
+  expect has_ring(tab, Spot { across: 60, along: 420 }, 120, white)
+
+  // She goes over this blocker, straight at the hole.
+  come_down([dropped_at(0, 820)])
+  tab.click("Throw")
+  helpers.wait_for_moment(() => tab.count(css(".thought.chosen")) == 1)
+  wait(550ms)
+  expect has_ring(tab, Spot { across: 0, along: 990 }, 80, pale_blue)
+  expect not has_ring(tab, Spot { across: 60, along: 420 }, 120, white)
+}
