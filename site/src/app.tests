@@ -135,3 +135,21 @@ test "the bag is thrown with the chosen arc and face" with test_tabs, Luck = Ste
   helpers.wait_for_moment(() => tab.is_visible("Dee to throw"))
   expect tallies(tab)[0] == "{points} this round · 3 left"
 }
+
+test "with the page's own luck, the same throw at the edge may stay on or fall off" with test_tabs {
+  set_time_limit(120s)
+  tab = open_yard()
+  tab.click("Grippy side down")
+  for _ in 0..15 { tab.press_in(canvas(), "right") }
+  var outcomes = Set<Text>()
+  for _ in 0..12 {
+    tab.click("Throw")
+    helpers.wait_for_moment(() => tab.is_visible("Dee to throw"))
+    outcomes.add(tallies(tab)[0])
+    if outcomes.size == 2 { break }
+    tab.click("New match")
+    tab.click("Dee")
+  }
+
+  expect outcomes.has("0 this round · 3 left") and outcomes.has("1 this round · 3 left")
+}
