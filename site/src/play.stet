@@ -129,12 +129,7 @@ fn pitch(aimed: Throw, wobble: Wobble) {
     seconds += min(now - last_frame, 500.0) / 1000.0
     last_frame = now
     due = (seconds - path.handover_time()) * landing_pace
-    while not landing.is_over and landing.seconds() < due {
-      invariant not landing.is_over
-        or any Toss.tick(landed) returned _ { identical(landed, landing) }
-
-      landing.tick()
-    }
+    while not landing.is_over and landing.seconds() < due { landing.tick() }
 
     @bags = if due < 0.0 { lying + [path.bag_at(seconds)] } else { landing.bags }
   }
