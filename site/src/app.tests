@@ -153,3 +153,12 @@ test "with the page's own luck, the same throw at the edge may stay on or fall o
 
   expect outcomes.has("0 this round · 3 left") and outcomes.has("1 this round · 3 left")
 }
+
+test "Enter on Throw throws again in the player's next turn" with test_tabs, Luck = SteadyHands {} {
+  set_time_limit(120s)
+  tab = open_yard()
+  tab.press_in("Throw", "enter")
+  helpers.wait_for_turn(tab)
+  tab.press("enter")
+  expect Luck.release.calls.size == 3
+}
