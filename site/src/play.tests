@@ -142,3 +142,45 @@ test "a new match stops the rival, whether it's thinking, has chosen or has thro
   expect tallies(tab) == ["0 this round · 4 left", "0 this round · 4 left"]
   expect tab.is_enabled("Throw")
 }
+
+test "a whole match and the start of the next can be played with Enter alone" {
+  set_time_limit(300s)
+  tab = open_yard()
+  tab.focus("Throw")
+  for _ in 0..2 {
+    for _ in 0..4 {
+      come_down([in_hole, on_grass])
+      press_enter_on(tab, "Throw")
+    }
+
+    press_enter_on(tab, "Score the round")
+  }
+
+  expect scores(tab) == ["24", "0"]
+  press_enter_on(tab, "Play again")
+  expect scores(tab) == ["0", "0"] and tab.is_focused("Throw")
+}
+
+// The button has to have the focus already.
+fn press_enter_on(tab: BrowserTab, button: Str) {
+  expect tab.is_focused(button)
+  tab.press("enter")
+  wait_for_turn(tab)
+}
+
+test "a player who throws from the board still has the focus there when the round ends" {
+  set_time_limit(120s)
+  tab = open_yard()
+  tab.focus(helpers.canvas())
+  for _ in 0..4 {
+    come_down([on_grass, on_grass])
+    tab.press("space")
+    wait_for_turn(tab)
+  }
+
+  expect tab.is_visible("Score the round") and tab.is_focused(helpers.canvas())
+
+  // Nor does the button that comes next take the second half of a double click.
+  tab.double_click("Score the round")
+  expect Luck.release.calls.size == 8 and tab.is_enabled("Throw")
+}
