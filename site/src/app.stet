@@ -119,18 +119,35 @@ view Controls() {
       <button aria-pressed={@face == :slick} on.click={@face = :slick}>"Slick side down"</button>
       <button aria-pressed={@face == :grippy} on.click={@face = :grippy}>"Grippy side down"</button>
     </div>
-    if play.game.winner() is not none {
-      <button class="primary" on.click={play.start(play.opponent)}>"Play again"</button>
-    } else if play.game.round.is_complete() {
-      <button class="primary" on.click={play.score_round()}>"Score the round"</button>
-    } else {
-      <button class="primary" disabled={not play.can_throw} on.click={play.throw_bag(@aimed)}>
-        "Throw"
-      </button>
-    }
+    <NextMove/>
     <small class="muted">
       "Drag on the board to aim. Your bag lands in the ring, within {play.player_wobble / 10} cm. "
       "The hole is 3 and the board is 1, and only the difference scores."
     </small>
   </section>
+}
+
+// When one of these buttons gives way to the next, its focus falls to the box, which hands it on.
+view NextMove() {
+  <div tabindex="-1" on.focus={Window.focus("next-move")}>
+    if play.game.winner() is not none {
+      <button id="next-move" class="primary" on.click={play.start(play.opponent)}>
+        "Play again"
+      </button>
+    } else if play.game.round.is_complete() {
+      <button id="next-move" class="primary" on.click={play.score_round()}>
+        "Score the round"
+      </button>
+    } else {
+      // A button that's really disabled would drop the focus.
+      <button
+        id="next-move"
+        class="primary"
+        aria-disabled={not play.can_throw}
+        on.click={play.throw_bag(@aimed)}
+      >
+        "Throw"
+      </button>
+    }
+  </div>
 }

@@ -158,6 +158,10 @@ test "Enter on Throw throws again in the player's next turn" with test_tabs, Luc
   set_time_limit(120s)
   tab = open_yard()
   tab.press_in("Throw", "enter")
+
+  // The button keeps the focus while the bag is in the air, but does nothing.
+  tab.press("enter")
+  expect tab.is_focused("Throw") and tab.is_disabled("Throw") and Luck.release.calls.size == 1
   helpers.wait_for_turn(tab)
   tab.press("enter")
   expect Luck.release.calls.size == 3
