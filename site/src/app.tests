@@ -166,3 +166,13 @@ test "Enter on Throw throws again in the player's next turn" with test_tabs, Luc
   tab.press("enter")
   expect Luck.release.calls.size == 3
 }
+
+test "holding Space throws one bag" with test_tabs, Luck = SteadyHands {} {
+  set_time_limit(120s)
+  tab = open_yard()
+  tab.focus(canvas())
+  tab.key_down("space")
+  helpers.wait_for_turn(tab)
+  tab.key_repeat("space")
+  expect tallies(tab)[0] == "3 this round · 3 left" and Luck.release.calls.size == 2
+}
