@@ -176,3 +176,22 @@ test "holding Space throws one bag" with test_tabs, Luck = SteadyHands {} {
   tab.key_repeat("space")
   expect tallies(tab)[0] == "3 this round · 3 left" and Luck.release.calls.size == 2
 }
+
+test "a held key throws once and aims again and again, wherever it works"
+    with test_tabs, Luck = SteadyHands {} {
+  set_time_limit(120s)
+  (target, key) = each((canvas(), "space"), ("Throw", "space"), ("Throw", "enter"))
+  tab = open_yard()
+  tab.focus(canvas())
+  tab.key_down("right")
+  for _ in 0..2 { tab.key_repeat("right") }
+  tab.key_up("right")
+
+  tab.focus(target)
+  tab.key_down(key)
+  helpers.wait_for_turn(tab)
+  tab.key_repeat(key)
+  tab.key_up(key)
+  players = Luck.release.calls.filter(call => call.args.wobble == play.player_wobble)
+  expect players.map(call => call.args.aimed.spot.across) == [60]
+}
