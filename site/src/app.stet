@@ -98,7 +98,7 @@ view Page() {
       on.keydown.right.prevent={aim_at(@spot.across + 20, @spot.along)}
       on.keydown.up.prevent={aim_at(@spot.across, @spot.along + 20)}
       on.keydown.down.prevent={aim_at(@spot.across, @spot.along - 20)}
-      on.keydown.space.prevent={play.throw_bag(@aimed)}
+      on.keydown.space.prevent={if not event.repeat { play.throw_bag(@aimed) }}
     ></canvas>
     <aside>
       <h1>"Bags on the Board"</h1>
