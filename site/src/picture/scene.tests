@@ -4,6 +4,8 @@ import ../luck { Luck }
 import ../throwing { Spot }
 import ../toss
 import ../board
+import ../camera
+import ../vector { Vector }
 
 with test_tabs, Luck = SteadyHands {}
 
@@ -103,4 +105,21 @@ test "the rings show each side's aim, and are as wide as its wobble" {
   wait(550ms)
   expect has_ring(tab, Spot { across: 0, along: 990 }, 80, pale_blue)
   expect not has_ring(tab, Spot { across: 60, along: 420 }, 120, white)
+}
+
+fn color_of_grass(tab: BrowserTab, x: F64, y: F64) -> TestColor {
+  size = tab.bounding_box(helpers.canvas())
+  pixel = Lens(camera.on_board, size.width, size.height).pixel(Vector { x, y })
+  tab.color_at(helpers.canvas(), pixel.x, pixel.y)
+}
+
+test "a bag on the board's right edge casts no shadow through the board" {
+  set_time_limit(120s)
+  tab = open_yard()
+  wait_for_paint()
+  shade = color_of_grass(tab, 0.35, 0.72)
+  come_down([dropped_at(240, 700), on_grass])
+  take_turn(tab)
+  wait_for_paint()
+  expect color_of_grass(tab, 0.35, 0.72) == shade
 }
