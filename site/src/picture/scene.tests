@@ -123,3 +123,23 @@ test "a bag on the board's right edge casts no shadow through the board" {
   wait_for_paint()
   expect color_of_grass(tab, 0.35, 0.72) == shade
 }
+
+// The grass all along the board's right side, where its shadow can be seen.
+fn shaded_strip(tab: BrowserTab) -> List<TestColor> {
+  List.filled_by(21, i => color_of_grass(tab, 0.34, 0.1 + 0.05 * F64(i)))
+}
+
+test "bags shade the grass where the sun reaches it, and nowhere in the board's shadow" {
+  set_time_limit(120s)
+  tab = open_yard()
+  wait_for_paint()
+  (shaded, sunlit) = (shaded_strip(tab), color_of_grass(tab, 0.04, -0.035))
+
+  // The first bag hangs over the front edge, and the rest line the right one.
+  come_down([dropped_at(0, 50)] + List.filled_by(5, i => dropped_at(235, 200 + 220 * i)))
+  for _ in 0..3 { take_turn(tab) }
+  wait_for_paint()
+  expect helpers.tallies(tab) == ["3 this round · 1 left", "3 this round · 1 left"]
+  expect color_of_grass(tab, 0.04, -0.035).g < sunlit.g - 15
+  expect shaded_strip(tab) == shaded
+}
