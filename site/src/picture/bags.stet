@@ -24,7 +24,11 @@ pub fn draw_with_board(brush: Brush, bags: [SeenBag]) {
     }
   }
 
+  brush.pen.save()
+  woodwork.clip_to_sunlight(brush)
   for it in seen { draw_shadow(brush, it.bag, Vector {}, Vector { z: 1.0 }) }
+  brush.pen.restore()
+
   woodwork.draw_underside(brush)
   draw_scraps(brush, behind_deck)
   woodwork.draw_deck(brush)

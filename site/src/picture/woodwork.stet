@@ -8,9 +8,7 @@ const hole = Vector { y: hole_along }
 
 // The shadow, the legs, the frame and the inside of the hole.
 pub fn draw_underside(brush: Brush) {
-  shadow = outline(0.0).map(corner => corner - sunward * (corner.z / sunward.z))
-  under = outline(-0.01).map(corner => Vector { ..corner, z: 0.0 })
-  brush.fill([under[0], shadow[0], shadow[1], shadow[2], under[2], under[3]], "#10301a66")
+  brush.fill(shaded_grass(), "#10301a66")
 
   for x in [-half_width + 0.06, half_width - 0.02] {
     top = on_deck(x, length - 0.08, -0.02)
@@ -43,6 +41,20 @@ pub fn clip_to_deck(brush: Brush) {
   brush.trace(outline(0.0))
   brush.trace(ring(hole, hole_radius))
   brush.pen.clip(:evenodd)
+}
+
+// Until the pen is restored, it leaves the board's shadow alone.
+pub fn clip_to_sunlight(brush: Brush) {
+  brush.pen.begin_path()
+  brush.pen.rect(0, 0, brush.width, brush.height)
+  brush.trace(shaded_grass())
+  brush.pen.clip(:evenodd)
+}
+
+fn shaded_grass() -> List<Vector> {
+  shadow = outline(0.0).map(corner => corner - sunward * (corner.z / sunward.z))
+  under = outline(-0.01).map(corner => Vector { ..corner, z: 0.0 })
+  [under[0], shadow[0], shadow[1], shadow[2], under[2], under[3]]
 }
 
 fn draw_grain(brush: Brush) {
