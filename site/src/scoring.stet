@@ -43,6 +43,7 @@ pub fn Round.lies_of(self, side: Side) -> List<Lie> {
 
 pub fn Round.bags_left(self, side: Side) -> Int {
   claim 0 <= result <= 4
+  claim result + @lies_of(side).size == 4
   claim if @is_complete() { result == 0 }
 
   bags_per_side - @lies_of(side).size
