@@ -48,6 +48,19 @@ spec fn keeps_calls(before: [Bag], after: [Bag]) -> Bool {
     and every i, was in before { was.lie == :on_board or after[i].lie == was.lie }
 }
 
+spec fn has_same_calls(before: [Bag], after: [Bag]) -> Bool {
+  after.size == before.size and every i, was in before { after[i].lie == was.lie }
+}
+
+// Nobody loses a bag that's clear of the grass, or gets three for one that's still on top.
+spec fn is_fair_call(call: Lie, thrown: Bag) -> Bool {
+  match call {
+    :on_board => true
+    :removed => thrown.beads.any(bead => bead.position.z < bag.bead_radius + 0.002)
+    :in_hole => thrown.beads.all(bead => board.from_yard(bead.position).z < 0.0)
+  }
+}
+
 // `lying` has the round's earlier bags, in the order that they were thrown.
 pub fn Toss.new(lying: [Bag], throw: Throw) -> Toss {
   claim identical(result.bags[..lying.size], lying) and result.bags.size == lying.size + 1
@@ -73,6 +86,9 @@ pub fn Toss.seconds(self) -> F64 { F64(@ticks) * tick_seconds }
 pub fn Toss.tick(edit self) {
   claim keeps_calls(old @bags, @bags)
 
+  // Ending a landing changes none of the calls that the steps made.
+  claim last step(stepped, _) returned _ and has_same_calls(stepped, @bags)
+
   // A fast bag takes several short steps, so that no bead can pass through anything.
   steps = (top_speed(@bags) * tick_seconds / contact.margin).ceil().to_int_clamped(1, 8)
   for _ in 0..steps { step(edit @bags, tick_seconds / F64(steps)) }
@@ -85,6 +101,7 @@ fn top_speed(bags: [Bag]) -> F64 { bags.map(thrown => thrown.top_speed()).max() 
 
 fn step(edit bags: [Bag], seconds: F64) {
   claim keeps_calls(old bags, bags)
+  claim every i, was in old bags { was.lie != :on_board or is_fair_call(bags[i].lie, bags[i]) }
   claim every thrown in bags { is_off_ground_or_out(thrown) }
 
   var contacts = contact.find_all(edit bags)
@@ -127,14 +144,11 @@ fn fade(edit moving: Bag, seconds: F64) {
 fn judge(thrown: Bag) -> Lie {
   claim if thrown.lie != :on_board { result == thrown.lie }
   claim if result == :on_board { not thrown.beads.any(bead => is_on_grass(bead.position)) }
+  claim if thrown.lie == :on_board { is_fair_call(result, thrown) }
 
-  // Nobody loses a bag that's clear of the grass, or gets three for one that's still on top.
-  claim if thrown.lie == :on_board and result == :removed {
-    thrown.beads.any(bead => bead.position.z < bag.bead_radius + 0.002)
-  }
-
+  // Falling off an edge doesn't earn three, since every edge is over 20 cm from the hole's middle.
   claim if thrown.lie == :on_board and result == :in_hole {
-    thrown.beads.all(bead => board.from_yard(bead.position).z < 0.0)
+    board.from_hole(board.from_yard(thrown.center())).length() < 0.2
   }
 
   if thrown.lie != :on_board { return thrown.lie }
