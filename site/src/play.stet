@@ -70,6 +70,11 @@ action carry_on(aimed: Throw?, against: Rival) {
     }
   }
 
+  // Neither side throws twice: only the player's bag, if there is one, goes before the rival's.
+  claim before Luck.release(_, _) {
+    Luck.release.calls.size == if think called and aimed is not none { 1 } else { 0 }
+  }
+
   @is_busy = true
   if aimed is some(throw) { await pitch(throw, player_wobble) }
   if @game.thrower() == player.other() {
@@ -108,6 +113,9 @@ fn pitch(aimed: Throw, wobble: Wobble) {
   claim before Flight.new(flown) { Luck.release(aimed, wobble) returned flown }
   claim before Toss.new(_, landed) { Luck.release(aimed, wobble) returned landed }
 
+  // It lands among the round's bags, as they lay when it was thrown.
+  claim before Toss.new(among, _) { identical(among, old @bags) }
+
   // The match is told where the bags lay once that landing was over.
   claim before Match.record_throw(_, lies) {
     any Toss.tick(landed) returned _ {
@@ -115,9 +123,9 @@ fn pitch(aimed: Throw, wobble: Wobble) {
     }
   }
 
+  lying = @bags
   throw = Luck.release(aimed, wobble)
   path = Flight(throw)
-  lying = @bags
   var landing = Toss(lying, throw), seconds = 0.0
   var last_frame = await Window.next_frame()
   while not landing.is_over {
