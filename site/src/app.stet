@@ -121,7 +121,8 @@ view Controls() {
     </div>
     <NextMove/>
     <small class="muted">
-      "Drag on the board to aim. Your bag lands in the ring, within {play.player_wobble / 10} cm. "
+      "Drag on the board to aim, or Tab to it for the arrow keys and Space. "
+      "Your bag lands in the ring, within {play.player_wobble / 10} cm. "
       "The hole is 3 and the board is 1, and only the difference scores."
     </small>
   </section>

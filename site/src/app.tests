@@ -102,6 +102,7 @@ test "a drag that leaves the board aims just beside it" with test_tabs, Luck = S
 test "the arrow keys aim, and Space throws only in the player's turn"
     with test_tabs, Luck = SteadyHands {} {
   tab = open_yard()
+  expect tab.has_text(css("aside"), "Tab to it for the arrow keys and Space.")
   for key in ["right", "right", "right", "left", "down", "down", "down", "down", "up", "space"] {
     tab.press_in(canvas(), key)
   }
