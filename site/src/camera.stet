@@ -13,14 +13,6 @@ pub const on_board = Camera {
   span: 1.8,
 }
 
-pub fn Camera.toward(self, other: Camera, share: F64) -> Camera {
-  Camera {
-    eye: @eye.toward(other.eye, share),
-    subject: @subject.toward(other.subject, share),
-    span: @span + (other.span - @span) * share,
-  }
-}
-
 // Pixels from the top left corner of the picture.
 pub data Pixel { x: F64, y: F64 }
 

@@ -9,10 +9,6 @@ pub table Face | friction: F64 {
   grippy       | 0.72
 }
 
-pub fn Face.other(self) -> Face {
-  if self == :slick { :grippy } else { :slick }
-}
-
 pub const lowest_arc = 20
 pub const highest_arc = 60
 

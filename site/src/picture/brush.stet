@@ -25,15 +25,12 @@ pub fn Brush.fill(self, corners: [Vector], color: Str) {
   @pen.fill()
 }
 
-pub fn Brush.stroke(self, points: [Vector], color: Str, pixels: F64, dash: F64 = 0.0) {
+pub fn Brush.stroke(self, points: [Vector], color: Str, pixels: F64) {
   @pen.begin_path()
   @trace(points)
   @pen.stroke_style = color
   @pen.line_width = pixels
-  @pen.save()
-  if dash > 0.0 { @pen.set_line_dash([dash, dash + pixels]) }
   @pen.stroke()
-  @pen.restore()
 }
 
 // A circle on the board's plane, around a point in its coordinates. It ends where it starts.
