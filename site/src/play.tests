@@ -184,3 +184,15 @@ test "a player who throws from the board still has the focus there when the roun
   tab.double_click("Score the round")
   expect Luck.release.calls.size == 8 and tab.is_enabled("Throw")
 }
+
+test "a rating just under zero reads 0.0" {
+  set_time_limit(120s)
+  tab = open_yard()
+  for (across, along) in [(24, 840), (-119, 595), (-19, 789)] {
+    come_down([Throw { ..dropped_at(across, along), arc: 45 }])
+  }
+
+  for _ in 0..2 { take_turn(tab) }
+  expect tab.texts(css(".thought span:first-child")).last() == "Push, hard"
+  expect tab.texts(css(".thought span:last-child")).last() == "0.0"
+}
