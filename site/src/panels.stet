@@ -36,7 +36,7 @@ pub view RivalsHead() {
     for i, thought in play.thoughts key i {
       <p class="thought" class.chosen={play.chosen == i}>
         <span>"{thought.plan.tactic.label}, {thought.plan.detail}"</span>
-        <span>{thought.worth().to_fixed(1)}</span>
+        <span>{thought.worth().round_to(1).to_fixed(1)}</span>
       </p>
     }
   </section>
