@@ -196,3 +196,11 @@ test "a held key throws once and aims again and again, wherever it works"
   players = Luck.release.calls.filter(call => call.args.wobble == play.player_wobble)
   expect players.map(call => call.args.aimed.spot.across) == [60]
 }
+
+test "a right click leaves the aim where it was" with test_tabs, Luck = SteadyHands {} {
+  tab = open_yard()
+  point_at(tab, -200, 800)
+  tab.right_click(canvas())
+  tab.click("Throw")
+  expect first_aim().spot == Spot { across: 0, along: 420 }
+}
