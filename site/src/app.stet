@@ -16,6 +16,9 @@ claim never uses Luck.release except [play.pitch]
 claim never uses contest.Match.record_throw except [play.pitch]
 claim never uses play.pitch except [play.carry_on]
 
+// Nor can one aim with the pointer, but by the rules for a press and a drag.
+claim never uses point except [press, drag]
+
 var spot = Spot { across: 0, along: 420 }
 var arc: Arc = 36
 var face = Face.slick
@@ -47,6 +50,21 @@ fn guides() -> List<Guide> {
 
 fn aim_at(across: Int, along: Int) {
   @spot = Spot { across: across.clamp(-450, 450), along: along.clamp(0, 1220) }
+}
+
+fn press(event: PointerEvent) {
+  // Button 0 is a mouse's main one, and also the touch of a finger or a pen.
+  claim @is_dragging == (event.button == 0)
+  claim if event.button == 0 { point(event) called } else { @spot == old @spot }
+
+  @is_dragging = true
+  point(event)
+}
+
+fn drag(event: PointerEvent) {
+  claim if not old @is_dragging { @spot == old @spot }
+
+  if @is_dragging { point(event) }
 }
 
 fn point(event: PointerEvent) {
@@ -87,11 +105,8 @@ view Page() {
       role="img"
       aria-label="The board. Drag on it, or use the arrow keys, to aim."
       on.mount={await keep_painted(element)}
-      on.pointerdown={
-        @is_dragging = true
-        point(event)
-      }
-      on.pointermove={if @is_dragging { point(event) }}
+      on.pointerdown={press(event)}
+      on.pointermove={drag(event)}
       on.pointerup={@is_dragging = false}
       on.pointercancel={@is_dragging = false}
       on.keydown.left.prevent={aim_at(@spot.across - 20, @spot.along)}
