@@ -16,8 +16,8 @@ claim never uses Luck.release except [play.pitch]
 claim never uses contest.Match.record_throw except [play.pitch]
 claim never uses play.pitch except [play.carry_on]
 
-// Nor can one aim with the pointer, but by the rules for a press and a drag.
-claim never uses point except [press, drag]
+// Nor can one aim with the pointer, except in a drag.
+claim never uses point except [drag]
 
 var spot = Spot { across: 0, along: 420 }
 var arc: Arc = 36
@@ -57,8 +57,8 @@ fn press(event: PointerEvent) {
   claim @is_dragging == (event.button == 0)
   claim if event.button == 0 { point(event) called } else { @spot == old @spot }
 
-  @is_dragging = true
-  point(event)
+  @is_dragging = event.button == 0
+  drag(event)
 }
 
 fn drag(event: PointerEvent) {
