@@ -143,3 +143,41 @@ test "bags shade the grass where the sun reaches it, and nowhere in the board's 
   expect color_of_grass(tab, 0.04, -0.035).g < sunlit.g - 15
   expect shaded_strip(tab) == shaded
 }
+
+// When in this flight the bag would be where red is seen now. Only its last fifth is looked at.
+fn moment_seen(tab: BrowserTab, path: Flight) -> F64? {
+  size = tab.bounding_box(helpers.canvas())
+  lens = Lens(camera.on_board, size.width, size.height)
+  moments = List.filled_by(40, i => path.seconds * (1.0 - 0.005 * F64(i))).filter(time => {
+    pixel = lens.pixel(path.position_at(time))
+    is_red(tab.color_at(helpers.canvas(), pixel.x, pixel.y))
+  })
+
+  if moments.is_empty() { none } else { moments.sum() / F64(moments.size) }
+}
+
+test "a bag is seen moving along its flight, and the others are seen where they lie" {
+  set_time_limit(120s)
+  low = Throw { spot: Spot { across: 0, along: 500 }, arc: 20, face: :grippy }
+  path = Flight(low)
+  far_left = dropped_at(-210, 900)
+  tab = open_yard()
+  come_down([on_right, far_left, low])
+  take_turn(tab)
+  wait_for_paint()
+  lying = (color_of_bag(tab, on_right), color_of_bag(tab, far_left))
+  expect is_red(lying.0) and is_blue(lying.1) and moment_seen(tab, path) is none
+
+  tab.set_frame_rate(50)
+  wait_for_paint()
+  tab.click("Throw")
+  var moments = List<F64>()
+  for pause in [700ms, 60ms] {
+    wait(pause)
+    expect (color_of_bag(tab, on_right), color_of_bag(tab, far_left)) == lying
+    moments.push(moment_seen(tab, path) else panic("the flying bag isn't seen"))
+  }
+
+  expect moments[0] < moments[1] < path.handover_time()
+  expect (moments[1] - moments[0]).is_near(0.06, 0.015)
+}
