@@ -3,26 +3,33 @@ import ./scoring { Lie, Round, Side }
 
 pub type Goal = Int where 1 <= it <= 21
 
-// The score isn't stored, so it can't disagree with the rounds that it comes from.
+// A scored round leaves only its points, so a long match is no larger than a short one.
 pub type Match {
   pub readonly goal: Goal,
-  pub readonly scored: List<Round>,
+  red_score: Int,
+  blue_score: Int,
   pub readonly round: Round,
 }
-  claim every round in @scored { round.is_complete() }
+  // A round adds at most twelve, and only to a score that's short of the goal.
+  claim 0 <= @score(:red) < @goal + 12 and 0 <= @score(:blue) < @goal + 12
   // Play stops as soon as a side reaches the goal, so the other side never does.
   claim @score(:red) < @goal or @score(:blue) < @goal
   claim @round.lies.is_empty() or (@score(:red) < @goal and @score(:blue) < @goal)
+  // Red throws first until someone scores, and after that it's whoever scored last.
+  claim @score(@round.first) > 0 or (@round.first == :red and @score(:blue) == 0)
+  claim @score(@round.first.other()) < @goal
 
 pub fn Match.new(goal: Goal) -> Match {
   claim result.goal == goal and result.round.lies.is_empty()
   claim result.score(:red) == 0 and result.score(:blue) == 0
   claim result.thrower() == Side.red
 
-  Match { goal, scored: [], round: Round { first: :red } }
+  Match { goal, red_score: 0, blue_score: 0, round: Round { first: :red } }
 }
 
-pub fn Match.score(self, side: Side) -> Int { @scored.sum(round => round.award(side)) }
+pub fn Match.score(self, side: Side) -> Int {
+  if side == :red { @red_score } else { @blue_score }
+}
 
 pub fn Match.winner(self) -> Side? {
   claim if result is some(side) { @score(side) >= @goal }
@@ -55,7 +62,8 @@ pub fn Match.record_throw(edit self, lies: [Lie]) {
   require @thrower() is not none and lies.size == @round.lies.size + 1
   claim @round.lies.size == lies.size and @round.lies.last() == lies.last()
   claim @thrower() != old @thrower()
-  claim @scored == old @scored and @goal == old @goal and @round.first == old @round.first
+  claim every side: Side { @score(side) == old @score(side) }
+  claim @goal == old @goal and @round.first == old @round.first
 
   // The new bag counts for the side whose turn it was.
   claim if old @thrower() is some(side) { @round.lies_of(side).last() == lies.last() }
@@ -84,6 +92,7 @@ pub fn Match.score_round(edit self) {
   claim @round.first == (old @round.scorer() else old @round.first)
   claim if @winner() is none { @thrower() == @round.first }
 
-  next = Round { first: @round.scorer() else @round.first }
-  @scored.push(replace(edit @round, next))
+  @red_score += @round.award(:red)
+  @blue_score += @round.award(:blue)
+  @round = Round { first: @round.scorer() else @round.first }
 }

@@ -42,3 +42,9 @@ test "a later throw can move a bag on the board, but not one that has left it" {
   contest.record_throw([:in_hole, :on_board, :on_board])
   expect contest.round.lies == [:in_hole, :removed, :on_board]
 }
+
+test "rounds that cancel out leave no trace, however many there are" {
+  var contest = Match(21)
+  for _ in 0..100 { play_round(edit contest, :in_hole, :in_hole) }
+  expect contest == Match(21)
+}
