@@ -1,6 +1,7 @@
 // The yard's canvas, and the controls that aim a throw.
 import browser
 import ./camera { Lens, Pixel }
+import ./kept
 import ./luck { Chance, Luck }
 import ./panels
 import ./picture/bags { SeenBag }
@@ -48,9 +49,7 @@ fn guides() -> List<Guide> {
   [Guide { throw: thought.plan.throw, wobble: play.opponent.wobble, color: "#9cc8ff" }]
 }
 
-fn aim_at(across: Int, along: Int) {
-  @spot = Spot { across: across.clamp(-450, 450), along: along.clamp(0, 1220) }
-}
+fn aim_at(across: Int, along: Int) { @spot = Spot { across, along }.nearest_aim() }
 
 fn press(event: PointerEvent) {
   // Button 0 is a mouse's main one, and also the touch of a finger or a pen.

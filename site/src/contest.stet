@@ -1,7 +1,10 @@
 // A match: whose turn it is, what the score is, and who has won.
+import json { Json }
 import ./scoring { Lie, Round, Side }
 
 pub type Goal = Int where 1 <= it <= 21
+
+pub const usual_goal = 21
 
 // A scored round leaves only its points, so a long match is no larger than a short one.
 pub type Match {
@@ -10,14 +13,17 @@ pub type Match {
   blue_score: Int,
   pub readonly round: Round,
 }
-  // A round adds at most twelve, and only to a score that's short of the goal.
-  claim 0 <= @score(:red) < @goal + 12 and 0 <= @score(:blue) < @goal + 12
+  // These name the fields and not `score`, since a kept match is only tested against claims that
+  // call none of its methods. A round adds at most twelve, to a score that's short of the goal.
+  claim 0 <= @red_score < @goal + 12 and 0 <= @blue_score < @goal + 12
   // Play stops as soon as a side reaches the goal, so the other side never does.
-  claim @score(:red) < @goal or @score(:blue) < @goal
-  claim @round.lies.is_empty() or (@score(:red) < @goal and @score(:blue) < @goal)
+  claim @red_score < @goal or @blue_score < @goal
+  claim @round.lies.is_empty() or (@red_score < @goal and @blue_score < @goal)
   // Red throws first until someone scores, and after that it's whoever scored last.
-  claim @score(@round.first) > 0 or (@round.first == :red and @score(:blue) == 0)
-  claim @score(@round.first.other()) < @goal
+  claim if @round.first == :red { @blue_score < @goal and (@red_score > 0 or @blue_score == 0) }
+  claim if @round.first == :blue { @red_score < @goal and @blue_score > 0 }
+
+pub Match is Json
 
 pub fn Match.new(goal: Goal) -> Match {
   claim result.goal == goal and result.round.lies.is_empty()

@@ -11,13 +11,12 @@ import ./toss { Toss }
 
 pub const player = Side.red
 pub const player_wobble = 120
-const goal = 21
 
 // A landing is over in a blink, so it's shown at this share of its real speed.
 const landing_pace = 0.6
 
 pub var opponent = Rival.dee
-pub var game = Match(goal)
+pub var game = Match(contest.usual_goal)
 pub var bags: List<Bag> = []
 pub var thoughts: List<Thought> = []
 pub var chosen: Int? = none
@@ -35,7 +34,7 @@ pub fn name_of(side: Side) -> Text {
 pub fn start(against: Rival) {
   carry_on.stop()
   @opponent = against
-  @game = Match(goal)
+  @game = Match(contest.usual_goal)
   @is_busy = false
   clear_board()
 }

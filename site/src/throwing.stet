@@ -23,6 +23,11 @@ pub fn Spot.at(local: Vector) -> Spot {
   Spot { across: millimeters(local.x), along: millimeters(local.y) }
 }
 
+// The player can aim at the board or just beside it.
+pub fn Spot.nearest_aim(self) -> Spot {
+  Spot { across: @across.clamp(-450, 450), along: @along.clamp(0, 1220) }
+}
+
 pub fn Spot.local(self) -> Vector { Vector { x: meters(@across), y: meters(@along) } }
 
 pub fn millimeters(length: F64) -> Int { (length * 1000.0).round().to_int_clamped() }

@@ -156,6 +156,20 @@ fn judge(thrown: Bag) -> Lie {
   if has_dropped_through(thrown) { :in_hole } else { :on_board }
 }
 
+// Whether a landing could have left a bag like this. The lengths are generous, so that no real bag
+// is refused, and a number that isn't finite fails them.
+pub fn could_be_left(thrown: Bag) -> Bool {
+  center = thrown.center()
+  is_whole = thrown.beads.size == bag.bead_count and thrown.beads.all(bead => {
+    (bead.position - center).length() < 0.25 and bead.slick_way.length() < 1.01
+  })
+
+  is_at_rest = not thrown.is_moving and thrown.beads.all(bead => bead.velocity == Vector {})
+  if not is_whole or not is_at_rest or judge(thrown) != thrown.lie { return false }
+  if thrown.lie != :on_board { return 0.0 <= thrown.presence < 1.0 }
+  thrown.presence == 1.0 and board.clearance(center).distance < 0.4
+}
+
 fn is_on_grass(bead: Vector) -> Bool { bead.z < bag.bead_radius + 0.001 }
 
 // The frame keeps a bag from getting under the hole by any other way.

@@ -120,6 +120,7 @@ fn expect_sound_round(spot: Spot, seed: u32) {
     while not toss.is_over { tick_and_watch_the_hole(edit toss) }
     expect toss.seconds() < 6.0
     bags = toss.bags
+    expect bags.all(could_be_left)
     expect bags.all(thrown => (thrown.presence > 0.0) == (thrown.lie == :on_board))
     expect_soundly_at_rest(bags.filter(thrown => thrown.lie == :on_board))
   }

@@ -1,0 +1,41 @@
+// The match as the browser keeps it from one visit to the next.
+import json { Json }
+import ./bag { Bag }
+import ./contest { Match }
+import ./rival { Rival }
+import ./throwing { Spot, Throw }
+import ./toss
+
+// The bags are kept bead by bead, so that opening the page neither plays them out again nor
+// disturbs them. `last_aim` is what the player chose for their last throw, before its wobble.
+pub data Kept { opponent: Rival, game: Match, bags: List<Bag>, last_aim: Throw }
+Kept is Json { is_saved = true }
+
+// What a first visit starts with.
+pub const fresh = Kept {
+  opponent: :dee,
+  game: Match(contest.usual_goal),
+  bags: [],
+  last_aim: Throw { spot: Spot { across: 0, along: 420 }, arc: 36, face: :slick },
+}
+
+// Whether play could have led to this. Match's own claims are checked as it's decoded.
+fn Kept.is_possible(self) -> Bool {
+  @game.goal == contest.usual_goal
+    and @bags.map(thrown => thrown.lie) == @game.round.lies
+    and @bags.all(toss.could_be_left)
+    and @last_aim.spot.nearest_aim() == @last_aim.spot
+}
+
+fn read(text: Str) -> Kept? {
+  claim if result is some(found) { found.is_possible() and json.means(text, found) }
+
+  found = try json.try_decode<Kept>(text)
+  if found.is_possible() { found } else { none }
+}
+
+pub proof fn reads_back_exactly(kept: Kept) {
+  claim if kept.is_possible() {
+    read(json.encode(kept)) is some(found) and identical(found, kept)
+  }
+}
