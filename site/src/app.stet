@@ -1,13 +1,12 @@
 // The yard's canvas, and the controls that aim a throw.
 import browser
 import ./camera { Lens, Pixel }
-import ./kept
 import ./luck { Chance, Luck }
 import ./panels
 import ./picture/bags { SeenBag }
 import ./picture/scene { Guide, Scene }
 import ./play
-import ./throwing { Arc, Face, Spot, Throw }
+import ./throwing { Arc, Spot, Throw }
 import ./contest
 
 with Luck = Chance {}
@@ -20,9 +19,9 @@ claim never uses play.pitch except [play.carry_on]
 // Nor can one aim with the pointer, except in a drag.
 claim never uses point except [drag]
 
-var spot = Spot { across: 0, along: 420 }
-var arc: Arc = 36
-var face = Face.slick
+var spot = play.last_aim.spot
+var arc: Arc = play.last_aim.arc
+var face = play.last_aim.face
 var is_dragging = false
 
 live aimed = Throw { spot: @spot, arc: @arc, face: @face }

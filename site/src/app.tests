@@ -1,5 +1,6 @@
 import test_tabs { BrowserTab, becomes_true, css, open_tab, wait }
 import ./helpers { SteadyHands, canvas, open_yard, pixel_of, tallies }
+import ./throwing { Face }
 
 test "a player who throws every bag away loses the round by all that the rival has" with test_tabs {
   set_time_limit(120s)

@@ -1,5 +1,5 @@
 // What the page tests share.
-import test_tabs { BrowserTab, becomes_true, css, open_tab, wait }
+import test_tabs { BrowserTab, becomes_true, css, open_tab, role, wait }
 import ./board
 import ./camera { Lens, Pixel }
 import ./luck { Luck }
@@ -47,6 +47,19 @@ pub fn wait_for_turn(tab: BrowserTab) {
 }
 
 pub fn tallies(tab: BrowserTab) -> List<Text> { tab.texts(css(".score small")) }
+
+pub fn status(tab: BrowserTab) -> Text { tab.texts(role(:status)).join("|") }
+pub fn scores(tab: BrowserTab) -> List<Text> { tab.texts(css(".score strong")) }
+
+// Plays until the round can be scored. `first` has the throws of the side that throws first.
+pub fn play_round(tab: BrowserTab, first: [Throw], second: [Throw]) {
+  for i in 0..4 { come_down([first[i], second[i]]) }
+  wait_for_turn(tab)
+  for _ in 0..4 { take_turn(tab) }
+}
+
+pub const all_in: List<Throw> = List.filled(4, in_hole)
+pub const all_out: List<Throw> = List.filled(4, on_grass)
 
 pub fn canvas() -> Text { css("canvas") }
 

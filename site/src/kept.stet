@@ -19,6 +19,14 @@ pub const fresh = Kept {
   last_aim: Throw { spot: Spot { across: 0, along: 420 }, arc: 36, face: :slick },
 }
 
+const storage_key = "bags-on-the-board"
+
+// It's none if what was kept can't be read, or couldn't be a match.
+pub fn load() -> Kept? { read(Storage.get(:local, storage_key) else return fresh) }
+
+// The whole match goes in one write, so two tabs can't leave a mix of theirs.
+pub fn save(kept: Kept) { _ = Storage.set(:local, storage_key, json.encode(kept)) }
+
 // Whether play could have led to this. Match's own claims are checked as it's decoded.
 fn Kept.is_possible(self) -> Bool {
   @game.goal == contest.usual_goal

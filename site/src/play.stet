@@ -1,8 +1,8 @@
 // The match that's being played, and the steps that move it on.
 import worker
-import ./bag { Bag }
 import ./contest { Match }
 import ./flight { Flight }
+import ./kept { Kept }
 import ./luck { Luck }
 import ./rival { Rival, Thought }
 import ./scoring { Side }
@@ -15,9 +15,13 @@ pub const player_wobble = 120
 // A landing is over in a blink, so it's shown at this share of its real speed.
 const landing_pace = 0.6
 
-pub var opponent = Rival.dee
-pub var game = Match(contest.usual_goal)
-pub var bags: List<Bag> = []
+// This is read just once, so that each tab plays on by itself.
+var opened = kept.load() else kept.fresh
+
+pub var opponent = @opened.opponent
+pub var game = @opened.game
+pub var bags = @opened.bags
+pub var last_aim = @opened.last_aim
 pub var thoughts: List<Thought> = []
 pub var chosen: Int? = none
 pub var is_busy = false
@@ -31,22 +35,32 @@ pub fn name_of(side: Side) -> Text {
   if side == player { "You" } else { @opponent.title }
 }
 
+task pick_up { carry_on(none, @opponent) }
+
+fn keep() {
+  kept.save(Kept { opponent: @opponent, game: @game, bags: @bags, last_aim: @last_aim })
+}
+
 pub fn start(against: Rival) {
   carry_on.stop()
   @opponent = against
   @game = Match(contest.usual_goal)
   @is_busy = false
   clear_board()
+  keep()
 }
 
 pub fn throw_bag(aimed: Throw) {
-  if @can_throw { carry_on(aimed, @opponent) }
+  if not @can_throw { return }
+  @last_aim = aimed
+  carry_on(aimed, @opponent)
 }
 
 pub fn score_round() {
   if @is_busy or not @game.round.is_complete() { return }
   @game.score_round()
   clear_board()
+  keep()
   carry_on(none, @opponent)
 }
 
@@ -142,4 +156,5 @@ fn pitch(aimed: Throw, wobble: Wobble) {
   }
 
   @game.record_throw(landing.bags.map(thrown => thrown.lie))
+  keep()
 }

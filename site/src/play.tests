@@ -1,7 +1,7 @@
-import test_tabs { BrowserTab, css, role, wait }
+import test_tabs { BrowserTab, css, wait }
 import ./helpers {
-  SteadyHands, come_down, dropped_at, in_hole, on_grass, open_yard, take_turn, tallies,
-  wait_for_turn,
+  SteadyHands, all_in, all_out, play_round, scores, status, come_down, dropped_at, in_hole,
+  on_grass, open_yard, take_turn, tallies, wait_for_turn,
 }
 
 with test_tabs, Luck = SteadyHands {}
@@ -53,19 +53,6 @@ test "the rival throws the plan that the panel marks, which is the one that it r
   expect tab.texts(css(".thought.chosen span:first-child")) == ["Over the top, at the hole"]
   expect best.plan.tactic == :over and Luck.release.calls[1].args.aimed == best.plan.throw
 }
-
-fn status(tab: BrowserTab) -> Text { tab.texts(role(:status)).join("|") }
-fn scores(tab: BrowserTab) -> List<Text> { tab.texts(css(".score strong")) }
-
-// Plays until the round can be scored. `first` has the throws of the side that throws first.
-fn play_round(tab: BrowserTab, first: [Throw], second: [Throw]) {
-  for i in 0..4 { come_down([first[i], second[i]]) }
-  wait_for_turn(tab)
-  for _ in 0..4 { take_turn(tab) }
-}
-
-const all_in: List<Throw> = List.filled(4, in_hole)
-const all_out: List<Throw> = List.filled(4, on_grass)
 
 test "the player wins at 21 and not at 20, and can then play again" {
   set_time_limit(300s)
