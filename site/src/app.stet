@@ -13,8 +13,9 @@ with Luck = Chance {}
 
 // No handler can get around the claims on how a throw is made and recorded.
 claim never uses Luck.release except [play.pitch]
-claim never uses contest.Match.record_throw except [play.pitch]
+claim never uses contest.Match.record_throw except [play.fly]
 claim never uses play.pitch except [play.carry_on]
+claim never uses play.fly except [play.carry_on]
 
 // Nor can one aim with the pointer, except in a drag.
 claim never uses point except [drag]

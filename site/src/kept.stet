@@ -8,7 +8,9 @@ import ./toss
 
 // The bags are kept bead by bead, so that opening the page neither plays them out again nor
 // disturbs them. `last_aim` is what the player chose for their last throw, before its wobble.
-pub data Kept { opponent: Rival, game: Match, bags: List<Bag>, last_aim: Throw }
+// `in_air` is a throw that has left the hand, wobble and all, and that `game` and `bags` don't have
+// yet.
+pub data Kept { opponent: Rival, game: Match, bags: List<Bag>, last_aim: Throw, in_air: Throw? }
 Kept is Json { is_saved = true }
 
 // What a first visit starts with.
@@ -17,6 +19,7 @@ pub const fresh = Kept {
   game: Match(contest.usual_goal),
   bags: [],
   last_aim: Throw { spot: Spot { across: 0, along: 420 }, arc: 36, face: :slick },
+  in_air: none,
 }
 
 const storage_key = "bags-on-the-board"
@@ -33,6 +36,15 @@ fn Kept.is_possible(self) -> Bool {
     and @bags.map(thrown => thrown.lie) == @game.round.lies
     and @bags.all(toss.could_be_left)
     and @last_aim.spot.nearest_aim() == @last_aim.spot
+    and (@in_air is not some(throw) or (@game.thrower() is not none and is_in_reach(throw.spot)))
+}
+
+// A bag that's thrown much further than this might never come down.
+fn is_in_reach(spot: Spot) -> Bool {
+  aim = spot.nearest_aim()
+  widest = throwing.widest_wobble
+  aim.across - widest <= spot.across <= aim.across + widest
+    and aim.along - widest <= spot.along <= aim.along + widest
 }
 
 fn read(text: Str) -> Kept? {

@@ -85,3 +85,22 @@ test "bags that no landing could have left, or that aren't the round's, aren't r
 
   expect read(json.encode(kept)) is none
 }
+
+test "a bag is read as in the air only in someone's turn, and bound for somewhere in reach" {
+  (thrown, spot, is_read) = each(
+    (7, on_grass.spot, true),
+    (8, on_grass.spot, false),
+    (0, Spot { across: 1451, along: 0 }, false),
+    (0, Spot { across: 0, along: -1001 }, false),
+    (0, Spot { across: Int.min_value(), along: Int.max_value() }, false),
+  )
+
+  kept = Kept { ..after(List.filled(thrown, on_grass)), in_air: Throw { ..on_grass, spot } }
+  expect read(json.encode(kept)) == if is_read { some(kept) } else { none }
+}
+
+test "a throw at the very end of that reach comes down, and leaves a match that's read" {
+  spot = Spot { across: each(-1450, 1450), along: each(-1000, 2220) }
+  throw = Throw { spot, arc: each(20, 60), face: :slick }
+  expect Kept { ..fresh, in_air: throw }.is_possible() and after([throw]).is_possible()
+}

@@ -1,5 +1,6 @@
 // The match that's being played, and the steps that move it on.
 import worker
+import ./bag { Bag }
 import ./contest { Match }
 import ./flight { Flight }
 import ./kept { Kept }
@@ -24,7 +25,7 @@ pub var bags = @opened.bags
 pub var last_aim = @opened.last_aim
 pub var thoughts: List<Thought> = []
 pub var chosen: Int? = none
-pub var is_busy = false
+pub var is_busy = @opened.in_air is not none
 
 // Between throws, the bags that are shown are the ones that are counted.
 tested claim @is_busy or @bags.map(thrown => thrown.lie) == @game.round.lies
@@ -35,10 +36,10 @@ pub fn name_of(side: Side) -> Text {
   if side == player { "You" } else { @opponent.title }
 }
 
-task pick_up { carry_on(none, @opponent) }
+task pick_up { carry_on(none, @opponent, in_air: @opened.in_air) }
 
-fn keep() {
-  kept.save(Kept { opponent: @opponent, game: @game, bags: @bags, last_aim: @last_aim })
+fn keep(in_air: Throw? = none) {
+  kept.save(Kept { opponent: @opponent, game: @game, bags: @bags, last_aim: @last_aim, in_air })
 }
 
 pub fn start(against: Rival) {
@@ -70,8 +71,9 @@ fn clear_board() {
   @chosen = none
 }
 
-// Makes the player's throw, if there is one, and then the rival's, if that's next.
-action carry_on(aimed: Throw?, against: Rival) {
+// Makes the player's throw, if there is one, or finishes one that a reload caught in the air. Then
+// it makes the rival's, if that's next.
+action carry_on(aimed: Throw?, against: Rival, in_air: Throw? = none) {
   restart if running
 
   // Each side throws what it chose, with the wobble that's stated for it.
@@ -89,6 +91,7 @@ action carry_on(aimed: Throw?, against: Rival) {
   }
 
   @is_busy = true
+  if in_air is some(throw) { await fly(throw, @bags) }
   if aimed is some(throw) { await pitch(throw, player_wobble) }
   if @game.thrower() == player.other() {
     reply = await think(against)
@@ -129,6 +132,17 @@ fn pitch(aimed: Throw, wobble: Wobble) {
   // It lands among the round's bags, as they lay when it was thrown.
   claim before Toss.new(among, _) { identical(among, old @bags) }
 
+  lying = @bags
+  throw = Luck.release(aimed, wobble)
+  keep(in_air: throw)
+  await fly(throw, lying)
+}
+
+// Shows a throw that has left the hand, and then counts it.
+fn fly(throw: Throw, take lying: List<Bag>) {
+  claim before Flight.new(flown) { flown == throw }
+  claim before Toss.new(among, landed) { identical(among, lying) and landed == throw }
+
   // The match is told where the bags lay once that landing was over.
   claim before Match.record_throw(_, lies) {
     any Toss.tick(landed) returned _ {
@@ -136,8 +150,6 @@ fn pitch(aimed: Throw, wobble: Wobble) {
     }
   }
 
-  lying = @bags
-  throw = Luck.release(aimed, wobble)
   path = Flight(throw)
   var landing = Toss(lying, throw), seconds = 0.0
   var last_frame = await Window.next_frame()

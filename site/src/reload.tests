@@ -4,6 +4,7 @@ import ./helpers {
   SteadyHands, all_in, all_out, canvas, come_down, dropped_at, in_hole, on_grass, open_yard,
   play_round, scores, status, take_turn, tallies, wait_for_moment, wait_for_turn,
 }
+import ./flight { Flight }
 import ./luck { Luck }
 import ./throwing { Spot, Throw }
 
@@ -125,4 +126,98 @@ test "a rival that's chosen replaces the kept match at once" {
   wait(5s)
   expect names(tab) == ["You", "Walt"] and scores(tab) == ["0", "0"] and tallies(tab) == untouched
   expect look(tab) == bare and wobbles() == [120]
+}
+
+test "a bag that's reloaded in the air, and again as it lands, gets no second try" {
+  set_time_limit(120s)
+  tab = open_yard()
+  tab.set_frame_rate(10)
+  come_down([on_grass, on_grass])
+  tab.click("Throw")
+  as_it_lands = Duration.from_ms((1000.0 * Flight(on_grass).seconds).to_int_clamped()) + 300ms
+  for pause in [0s, 500ms, as_it_lands] {
+    wait(pause)
+    expect tallies(tab) == untouched
+    tab.reload()
+    expect tab.is_disabled("Throw")
+    tab.press_in(canvas(), "space")
+  }
+
+  wait_for_turn(tab)
+  expect tallies(tab) == List.filled(2, "0 this round · 3 left") and wobbles() == [120, 150]
+}
+
+test "a rival thinks again after a reload and throws once, and its bag keeps its spot" {
+  set_time_limit(120s)
+  tab = open_yard()
+  come_down([in_hole, on_grass])
+  tab.click("Throw")
+  for rows in [".thought", ".thought.chosen"] {
+    wait_for_moment(() => tab.count(css(rows)) > 0)
+    tab.reload()
+    expect wobbles() == [120] and status(tab) == "Dee to throw"
+  }
+
+  // None of her own plans would put a bag on the grass.
+  wait_for_moment(() => wobbles().size == 2)
+  expect tallies(tab) == ["3 this round · 3 left", "0 this round · 4 left"]
+  tab.reload()
+  wait_for_turn(tab)
+  wait(10s)
+  expect tallies(tab) == ["3 this round · 3 left", "0 this round · 3 left"]
+  expect wobbles() == [120, 150]
+}
+
+test "a new match drops a bag that's in the air for good" {
+  tab = open_yard()
+  tab.click("Throw")
+  tab.reload()
+  choose_rival(tab, "June")
+  wait(10s)
+  tab.reload()
+  wait(10s)
+  expect tallies(tab) == untouched and tab.is_enabled("Throw") and wobbles() == [120]
+}
+
+// These fold, shove and drag one another, so the least change to one would show in the rest.
+const crowded: List<Throw> = [
+  Throw { ..dropped_at(-30, 882), arc: 45 },
+  Throw { ..dropped_at(64, 947), arc: 60 },
+  dropped_at(10, 760),
+  Throw { spot: Spot { across: 0, along: 400 }, arc: 30, face: :slick },
+  Throw { spot: Spot { across: -20, along: 350 }, arc: 22, face: :slick },
+  in_hole,
+]
+
+fn kept_text(tab: BrowserTab) -> Text {
+  tab.stored(:local, "bags-on-the-board") else panic("nothing is kept")
+}
+
+test "a crowded round ends just the same, bead for bead, however it's reloaded" {
+  set_time_limit(300s)
+  calm = open_yard()
+  come_down(crowded)
+  for _ in 0..3 { take_turn(calm) }
+  expected = (kept_text(calm), tallies(calm), look(calm))
+  choose_rival(calm, "Dee")
+  calm.close()
+
+  // The pauses differ, so that some reloads fall in flights and some in landings.
+  tab = open_yard()
+  come_down(crowded)
+  for thrown in 1..=6 {
+    if thrown % 2 == 1 {
+      wait_for_turn(tab)
+      tab.reload()
+      tab.click("Throw")
+    }
+
+    wait_for_moment(() => wobbles().size == 6 + thrown)
+    wait(2400ms - 300ms * thrown)
+    tab.reload()
+  }
+
+  wait_for_turn(tab)
+  expect (kept_text(tab), tallies(tab), look(tab)) == expected
+  expect wobbles().chunks(2).map(pair => (pair[0], pair[1])) == List.filled(6, (120, 150))
 }

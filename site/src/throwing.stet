@@ -40,8 +40,10 @@ pub fn Throw.shifted(self, across: Int, along: Int) -> Throw {
   Throw { ..self, spot: Spot { across: @spot.across + across, along: @spot.along + along } }
 }
 
+pub const widest_wobble = 1000
+
 // The furthest that a bag can come down from where it was aimed.
-pub type Wobble = Int where 0 <= it <= 1000
+pub type Wobble = Int where 0 <= it <= widest_wobble
 
 // Whether a throw differs from the one that was meant only in its spot, and by no more than this.
 pub spec fn is_within_wobble(made: Throw, aimed: Throw, wobble: Int) -> Bool {

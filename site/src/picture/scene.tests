@@ -171,6 +171,13 @@ test "a bag is seen moving along its flight, and the others are seen where they 
   tab.set_frame_rate(50)
   wait_for_paint()
   tab.click("Throw")
+
+  // After a reload, the flight is shown again from its start.
+  if each(false, true) {
+    wait(500ms)
+    tab.reload()
+  }
+
   var moments = List<F64>()
   for pause in [700ms, 60ms] {
     wait(pause)
