@@ -28,7 +28,12 @@ const storage_key = "bags-on-the-board"
 pub fn load() -> Kept? { read(Storage.get(:local, storage_key) else return fresh) }
 
 // The whole match goes in one write, so two tabs can't leave a mix of theirs.
-pub fn save(kept: Kept) { _ = Storage.set(:local, storage_key, json.encode(kept)) }
+pub fn save(kept: Kept) {
+  if Storage.set(:local, storage_key, json.encode(kept)) { return }
+
+  // An earlier moment of the match mustn't stay, or a reload would undo the throws since then.
+  _ = Storage.set(:local, storage_key, none)
+}
 
 // Whether play could have led to this. Match's own claims are checked as it's decoded.
 fn Kept.is_possible(self) -> Bool {

@@ -12,6 +12,9 @@ fn news() -> Text {
 }
 
 pub view Scoreboard() {
+  if play.is_stand_in {
+    <small role="alert">"Your old match couldn't be read, so this is a new one."</small>
+  }
   <section class="scores">
     for side in Side.all {
       <div class="score" class.blue={side == :blue}>

@@ -17,7 +17,8 @@ pub const player_wobble = 120
 const landing_pace = 0.6
 
 // This is read just once, so that each tab plays on by itself.
-var opened = kept.load() else kept.fresh
+var loaded = kept.load()
+live opened = @loaded else kept.fresh
 
 pub var opponent = @opened.opponent
 pub var game = @opened.game
@@ -26,6 +27,9 @@ pub var last_aim = @opened.last_aim
 pub var thoughts: List<Thought> = []
 pub var chosen: Int? = none
 pub var is_busy = @opened.in_air is not none
+
+// Whether this match stands in for one that couldn't be read. That's said until the next move.
+pub var is_stand_in = false
 
 // Between throws, the bags that are shown are the ones that are counted.
 tested claim @is_busy or @bags.map(thrown => thrown.lie) == @game.round.lies
@@ -36,9 +40,17 @@ pub fn name_of(side: Side) -> Text {
   if side == player { "You" } else { @opponent.title }
 }
 
-task pick_up { carry_on(none, @opponent, in_air: @opened.in_air) }
+task pick_up {
+  if @loaded is some(unfinished) {
+    carry_on(none, @opponent, in_air: unfinished.in_air)
+  } else {
+    start(@opponent)
+    @is_stand_in = true
+  }
+}
 
 fn keep(in_air: Throw? = none) {
+  @is_stand_in = false
   kept.save(Kept { opponent: @opponent, game: @game, bags: @bags, last_aim: @last_aim, in_air })
 }
 

@@ -1,5 +1,5 @@
 // What a reload leaves of a match.
-import test_tabs { BrowserTab, TestColor, css, wait }
+import test_tabs { BrowserTab, TestColor, css, role, wait }
 import ./helpers {
   SteadyHands, all_in, all_out, canvas, come_down, dropped_at, in_hole, on_grass, open_yard,
   play_round, scores, status, take_turn, tallies, wait_for_moment, wait_for_turn,
@@ -43,7 +43,7 @@ fn expect_a_bag_each_in_the_hole(tab: BrowserTab) {
 test "the aim, the arc and the face are as they were last thrown" {
   set_time_limit(120s)
   tab = open_yard()
-  for key in ["right", "up", "up"] { tab.press_in(canvas(), key) }
+  for arrow in ["right", "up", "up"] { tab.press_in(canvas(), arrow) }
   tab.type("Arc", "47")
   tab.click("Grippy side down")
   come_down([on_grass, on_grass])
@@ -189,9 +189,9 @@ const crowded: List<Throw> = [
   in_hole,
 ]
 
-fn kept_text(tab: BrowserTab) -> Text {
-  tab.stored(:local, "bags-on-the-board") else panic("nothing is kept")
-}
+const key = "bags-on-the-board"
+
+fn kept_text(tab: BrowserTab) -> Text { tab.stored(:local, key) else panic("nothing is kept") }
 
 test "a crowded round ends just the same, bead for bead, however it's reloaded" {
   set_time_limit(300s)
@@ -220,4 +220,65 @@ test "a crowded round ends just the same, bead for bead, however it's reloaded" 
   wait_for_turn(tab)
   expect (kept_text(tab), tallies(tab), look(tab)) == expected
   expect wobbles().chunks(2).map(pair => (pair[0], pair[1])) == List.filled(6, (120, 150))
+}
+
+fn notices(tab: BrowserTab) -> List<Text> { tab.texts(role(:alert)) }
+
+test "what can't be read, or couldn't be a match, gives way to a new match and a notice" {
+  tab = open_yard()
+  expect notices(tab) == []
+  choose_rival(tab, "Walt")
+  tab.store(
+    :local,
+    key,
+    each(
+      `{oops`,
+      kept_text(tab).replace(`"red_score":0`, `"red_score":99`),
+      kept_text(tab).replace(`"lies":[]`, `"lies":["in_hole"]`),
+    ),
+  )
+
+  tab.reload()
+  expect notices(tab) == ["Your old match couldn't be read, so this is a new one."]
+  expect names(tab) == ["You", "Dee"] and scores(tab) == ["0", "0"] and tallies(tab) == untouched
+  if each(true, false) { tab.click("Throw") } else { tab.reload() }
+  expect notices(tab) == [] and names(tab) == ["You", "Dee"]
+}
+
+test "if the browser won't keep the match, play goes on, and a reload doesn't go back a throw" {
+  set_time_limit(120s)
+  tab = open_yard()
+  is_full_from_start = each(true, false)
+  tab.set_storage_full(is_full_from_start)
+  choose_rival(tab, "June")
+  come_down([in_hole, on_grass, on_grass, in_hole])
+  take_turn(tab)
+  tab.set_storage_full(true)
+  take_turn(tab)
+  expect tallies(tab) == List.filled(2, "3 this round · 2 left") and notices(tab) == []
+  tab.reload()
+  expect names(tab) == ["You", "Dee"] and tallies(tab) == untouched and notices(tab) == []
+}
+
+test "two tabs play on separately, and the match of the one that moved last is kept whole" {
+  set_time_limit(120s)
+  (one, other) = (open_yard(), open_yard())
+  choose_rival(one, "June")
+  choose_rival(other, "Walt")
+
+  // Both have a bag in the air at once.
+  come_down([in_hole, dropped_at(200, 300), on_grass, on_grass])
+  one.click("Throw")
+  other.click("Throw")
+  for tab in [one, other] { wait_for_turn(tab) }
+  expect names(one)[1] == "June" and tallies(one)[0] == "3 this round · 3 left"
+  expect names(other)[1] == "Walt" and tallies(other)[0] == "1 this round · 3 left"
+
+  (mover, idler) = each((one, other), (other, one))
+  come_down([on_grass, on_grass])
+  take_turn(mover)
+  expect tallies(idler)[1] == "0 this round · 3 left"
+  idler.reload()
+  expect (names(idler), tallies(idler)) == (names(mover), tallies(mover))
+  expect tallies(idler)[1] == "0 this round · 2 left"
 }
