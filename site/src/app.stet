@@ -17,6 +17,9 @@ claim never uses contest.Match.record_throw except [play.fly]
 claim never uses play.pitch except [play.carry_on]
 claim never uses play.fly except [play.carry_on]
 
+// Nor can one keep anything but the whole match as it stands.
+claim never uses Storage.set except [play.keep]
+
 // Nor can one aim with the pointer, except in a drag.
 claim never uses point except [drag]
 

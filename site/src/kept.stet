@@ -29,6 +29,9 @@ pub fn load() -> Kept? { read(Storage.get(:local, storage_key) else return fresh
 
 // The whole match goes in one write, so two tabs can't leave a mix of theirs.
 pub fn save(kept: Kept) {
+  claim last Storage.set(:local, storage_key, text) returned is_written
+    and (text is not some(whole) or (is_written and json.spells(whole, kept)))
+
   if Storage.set(:local, storage_key, json.encode(kept)) { return }
 
   // An earlier moment of the match mustn't stay, or a reload would undo the throws since then.

@@ -50,6 +50,13 @@ task pick_up {
 }
 
 fn keep(in_air: Throw? = none) {
+  claim last kept.save(saved) returned _
+    and saved.opponent == @opponent
+    and saved.game == @game
+    and identical(saved.bags, @bags)
+    and saved.last_aim == @last_aim
+    and saved.in_air == in_air
+
   @is_stand_in = false
   kept.save(Kept { opponent: @opponent, game: @game, bags: @bags, last_aim: @last_aim, in_air })
 }
@@ -102,6 +109,13 @@ action carry_on(aimed: Throw?, against: Rival, in_air: Throw? = none) {
     Luck.release.calls.size == if think called and aimed is not none { 1 } else { 0 }
   }
 
+  // A throw that was kept in the air is flown as it was, among the same bags, before any other.
+  claim before fly(flown, among) {
+    Luck.release returned flown or (flown == in_air and identical(among, old @bags))
+  }
+
+  claim before Luck.release(_, _) { in_air is none or fly returned _ }
+
   @is_busy = true
   if in_air is some(throw) { await fly(throw, @bags) }
   if aimed is some(throw) { await pitch(throw, player_wobble) }
@@ -144,6 +158,9 @@ fn pitch(aimed: Throw, wobble: Wobble) {
   // It lands among the round's bags, as they lay when it was thrown.
   claim before Toss.new(among, _) { identical(among, old @bags) }
 
+  // It's kept before any of it is shown, so nobody can see how it goes and then take it back.
+  claim before fly(flown, _) { last keep(in_air) returned _ and in_air == flown }
+
   lying = @bags
   throw = Luck.release(aimed, wobble)
   keep(in_air: throw)
@@ -161,6 +178,11 @@ fn fly(throw: Throw, take lying: List<Bag>) {
       landed.is_over and lies == landed.bags.map(thrown => thrown.lie)
     }
   }
+
+  // It stops being kept as in the air just when it's kept as counted, so it's counted once.
+  claim Match.record_throw.calls.size == 1
+  claim before keep(in_air) { Match.record_throw returned _ and in_air is none }
+  claim last kept.save(saved) returned _ and saved.game == @game and identical(saved.bags, @bags)
 
   path = Flight(throw)
   var landing = Toss(lying, throw), seconds = 0.0
