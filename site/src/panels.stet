@@ -13,7 +13,7 @@ fn news() -> Text {
 
 pub view Scoreboard() {
   if play.is_stand_in {
-    <small role="alert">"Your old match couldn't be read, so this is a new one."</small>
+    <small role="alert">"The old match couldn't be read. This one is new."</small>
   }
   <section class="scores">
     for side in Side.all {

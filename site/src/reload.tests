@@ -239,7 +239,7 @@ test "what can't be read, or couldn't be a match, gives way to a new match and a
   )
 
   tab.reload()
-  expect notices(tab) == ["Your old match couldn't be read, so this is a new one."]
+  expect notices(tab) == ["The old match couldn't be read. This one is new."]
   expect names(tab) == ["You", "Dee"] and scores(tab) == ["0", "0"] and tallies(tab) == untouched
   if each(true, false) { tab.click("Throw") } else { tab.reload() }
   expect notices(tab) == [] and names(tab) == ["You", "Dee"]
