@@ -110,7 +110,7 @@ test "the arrow keys aim, and Space throws only in the player's turn"
 
   expect first_aim() == Throw { spot: Spot { across: 40, along: 360 }, arc: 36, face: :slick }
   tab.press("space")
-  helpers.wait_for_moment(() => tab.is_visible("Dee to throw"))
+  helpers.wait_for_moment(() => tab.is_visible("Dee is thinking"))
   tab.press("space")
   expect Luck.release.calls.size == 1 and tab.is_disabled("Throw")
 }
@@ -134,7 +134,7 @@ test "the bag is thrown with the chosen arc and face" with test_tabs, Luck = Ste
   expect tab.has_text(css("label"), "Arc: {degrees}°")
   tab.click("Throw")
   expect first_aim().arc == degrees and first_aim().face == landed_on
-  helpers.wait_for_moment(() => tab.is_visible("Dee to throw"))
+  helpers.wait_for_moment(() => tab.is_visible("Dee is thinking"))
   expect tallies(tab)[0] == "{points} this round · 3 left"
 }
 
@@ -146,7 +146,7 @@ test "with the page's own luck, the same throw at the edge may stay on or fall o
   var outcomes = Set<Text>()
   for _ in 0..12 {
     tab.click("Throw")
-    helpers.wait_for_moment(() => tab.is_visible("Dee to throw"))
+    helpers.wait_for_moment(() => tab.is_visible("Dee is thinking"))
     outcomes.add(tallies(tab)[0])
     if outcomes.size == 2 { break }
     tab.click("New match")

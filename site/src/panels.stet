@@ -6,9 +6,18 @@ import ./scoring { Side }
 
 fn news() -> Text {
   if play.game.winner() is some(side) { return "{play.name_of(side)} won the match!" }
-  if play.game.thrower() is some(side) { return "{play.name_of(side)} to throw" }
+  if play.game.thrower() is some(side) { return news_of_turn(side) }
   scorer = play.game.round.scorer() else return "The bags cancel out"
   "{play.name_of(scorer)} took the round by {play.game.round.award(scorer)}"
+}
+
+fn news_of_turn(side: Side) -> Text {
+  if side == play.player {
+    return if play.is_bag_moving { "Your bag is moving" } else { "You to throw" }
+  }
+
+  name = play.name_of(side)
+  if play.is_bag_moving { "{name}'s bag is moving" } else { "{name} is thinking" }
 }
 
 pub view Scoreboard() {

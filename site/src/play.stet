@@ -28,6 +28,9 @@ pub var thoughts: List<Thought> = []
 pub var chosen: Int? = none
 pub var is_busy = @opened.in_air is not none
 
+// Whether a bag has left the hand of the side whose turn it is, and hasn't been counted yet.
+pub var is_bag_moving = @opened.in_air is not none
+
 // Whether this match stands in for one that couldn't be read. That's said until the next move.
 pub var is_stand_in = false
 
@@ -66,6 +69,7 @@ pub fn start(against: Rival) {
   @opponent = against
   @game = Match(contest.usual_goal)
   @is_busy = false
+  @is_bag_moving = false
   clear_board()
   keep()
 }
@@ -184,6 +188,7 @@ fn fly(throw: Throw, take lying: List<Bag>) {
   claim before keep(in_air) { Match.record_throw returned _ and in_air is none }
   claim last kept.save(saved) returned _ and saved.game == @game and identical(saved.bags, @bags)
 
+  @is_bag_moving = true
   path = Flight(throw)
   var landing = Toss(lying, throw), seconds = 0.0
   var last_frame = await Window.next_frame()
@@ -202,5 +207,6 @@ fn fly(throw: Throw, take lying: List<Bag>) {
   }
 
   @game.record_throw(landing.bags.map(thrown => thrown.lie))
+  @is_bag_moving = false
   keep()
 }

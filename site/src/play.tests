@@ -86,12 +86,12 @@ test "the rival throws first once it has scored, even after a tie, and can win" 
   play_round(tab, all_out, all_in)
   expect status(tab) == "Walt took the round by 12"
   tab.click("Score the round")
-  expect scores(tab) == ["0", "12"] and status(tab) == "Walt to throw"
+  expect scores(tab) == ["0", "12"] and status(tab) == "Walt is thinking"
 
   play_round(tab, all_in, all_in)
   expect status(tab) == "The bags cancel out"
   tab.click("Score the round")
-  expect scores(tab) == ["0", "12"] and status(tab) == "Walt to throw"
+  expect scores(tab) == ["0", "12"] and status(tab) == "Walt is thinking"
 
   play_round(tab, all_in, all_out)
   tab.click("Score the round")
@@ -121,13 +121,13 @@ test "a new match stops the rival, whether it's thinking, has chosen or has thro
   tab.click("Throw")
   (rows, thrown) = each((".thought", 1), (".thought.chosen", 1), (".thought.chosen", 2))
   helpers.wait_for_moment(() => tab.count(css(rows)) > 0 and Luck.release.calls.size == thrown)
-  expect status(tab) == "Dee to throw"
+  expect status(tab) == if thrown == 1 { "Dee is thinking" } else { "Dee's bag is moving" }
   tab.click("New match")
   tab.click("June")
   wait(10s)
   expect Luck.release.calls.size == thrown and tab.count(css(".thought")) == 0
   expect tallies(tab) == ["0 this round · 4 left", "0 this round · 4 left"]
-  expect tab.is_enabled("Throw")
+  expect tab.is_enabled("Throw") and status(tab) == "You to throw"
 }
 
 test "a whole match and the start of the next can be played with Enter alone" {
@@ -182,4 +182,17 @@ test "a rating just under zero reads 0.0" {
   for _ in 0..2 { take_turn(tab) }
   expect tab.texts(css(".thought span:first-child")).last() == "Push, hard"
   expect tab.texts(css(".thought span:last-child")).last() == "0.0"
+}
+
+test "the status says whose bag is moving, or that the rival is thinking" {
+  set_time_limit(120s)
+  tab = open_yard()
+  tab.click("Throw")
+  var said: List<Text> = [status(tab)]
+  helpers.wait_for_moment(() => {
+    if said.last() != status(tab) { said.push(status(tab)) }
+    tab.is_enabled("Throw")
+  })
+
+  expect said == ["Your bag is moving", "Dee is thinking", "Dee's bag is moving", "You to throw"]
 }

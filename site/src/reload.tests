@@ -69,7 +69,9 @@ test "a round still waits to be scored, and is then scored once" {
   expect scores(tab) == ["0", "0"] and status(tab) == "Dee took the round by 12"
   tab.click("Score the round")
   tab.reload()
-  expect scores(tab) == ["0", "12"] and status(tab) == "Dee to throw" and tallies(tab) == untouched
+  expect scores(tab) == ["0", "12"]
+    and status(tab) == "Dee is thinking"
+    and tallies(tab) == untouched
   come_down([on_grass])
   wait_for_turn(tab)
   expect wobbles()[8..] == [150] and scores(tab) == ["0", "12"]
@@ -120,7 +122,7 @@ test "a rival that's chosen replaces the kept match at once" {
   bare = look(tab)
   come_down([dropped_at(0, 820)])
   tab.click("Throw")
-  wait_for_moment(() => status(tab) == "Dee to throw")
+  wait_for_moment(() => status(tab) == "Dee is thinking")
   choose_rival(tab, "Walt")
   tab.reload()
   wait(5s)
@@ -139,7 +141,7 @@ test "a bag that's reloaded in the air, and again as it lands, gets no second tr
     wait(pause)
     expect tallies(tab) == untouched
     tab.reload()
-    expect tab.is_disabled("Throw")
+    expect tab.is_disabled("Throw") and status(tab) == "Your bag is moving"
     tab.press_in(canvas(), "space")
   }
 
@@ -155,13 +157,14 @@ test "a rival thinks again after a reload and throws once, and its bag keeps its
   for rows in [".thought", ".thought.chosen"] {
     wait_for_moment(() => tab.count(css(rows)) > 0)
     tab.reload()
-    expect wobbles() == [120] and status(tab) == "Dee to throw"
+    expect wobbles() == [120] and status(tab) == "Dee is thinking"
   }
 
   // None of her own plans would put a bag on the grass.
   wait_for_moment(() => wobbles().size == 2)
   expect tallies(tab) == ["3 this round · 3 left", "0 this round · 4 left"]
   tab.reload()
+  expect status(tab) == "Dee's bag is moving"
   wait_for_turn(tab)
   wait(10s)
   expect tallies(tab) == ["3 this round · 3 left", "0 this round · 3 left"]
