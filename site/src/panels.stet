@@ -32,6 +32,10 @@ pub view Scoreboard() {
         <small>
           "{play.game.round.points(side)} this round · {play.game.round.bags_left(side)} left"
         </small>
+        <ul>
+          <li>"{play.game.round.count(side, :in_hole)} in the hole"</li>
+          <li>"{play.game.round.count(side, :on_board)} on the board"</li>
+        </ul>
       </div>
     }
   </section>

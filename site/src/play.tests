@@ -196,3 +196,22 @@ test "the status says whose bag is moving, or that the rival is thinking" {
 
   expect said == ["Your bag is moving", "Dee is thinking", "Dee's bag is moving", "You to throw"]
 }
+
+test "each side's bags in the hole and on the board are counted, until the round is scored" {
+  set_time_limit(120s)
+  tab = open_yard()
+  come_down([in_hole, dropped_at(200, 500), on_grass, in_hole])
+  for _ in 0..2 { take_turn(tab) }
+  expect tab.texts(css(".score li"))
+    == ["1 in the hole", "0 on the board", "1 in the hole", "1 on the board"]
+
+  expect tallies(tab) == ["3 this round · 2 left", "4 this round · 2 left"]
+
+  come_down([in_hole, on_grass, dropped_at(-200, 300), on_grass])
+  for _ in 0..2 { take_turn(tab) }
+  expect tab.texts(css(".score li"))
+    == ["2 in the hole", "1 on the board", "1 in the hole", "1 on the board"]
+
+  tab.click("Score the round")
+  expect tab.texts(css(".score li")).all(count => count.starts_with("0 "))
+}

@@ -49,6 +49,9 @@ pub fn Round.bags_left(self, side: Side) -> Int {
   bags_per_side - @lies_of(side).size
 }
 
+// How many of a side's bags lie like this.
+pub fn Round.count(self, side: Side, lie: Lie) -> Int { @lies_of(side).count(it => it == lie) }
+
 // What a side's bags are worth, before the other side's are taken off.
 pub fn Round.points(self, side: Side) -> Int {
   spec own = @lies_of(side)
@@ -79,4 +82,8 @@ pub fn Round.scorer(self) -> Side? {
 pub proof fn only_the_difference_is_scored(round: Round) {
   claim round.award(:red) - round.award(:blue) == round.points(:red) - round.points(:blue)
   claim round.award(:red) == 0 or round.award(:blue) == 0
+}
+
+pub proof fn the_counts_explain_the_points(round: Round, side: Side) {
+  claim round.points(side) == 3 * round.count(side, :in_hole) + round.count(side, :on_board)
 }
