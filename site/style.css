@@ -3,7 +3,7 @@
 @palette { color: #f2b84b; gray: warm }
 
 .yard { display: grid; grid-template-columns: minmax(0, 1fr) 22rem; height: 100dvh; background: #16241d }
-.yard canvas { width: 100%; height: 100dvh; touch-action: none; cursor: crosshair; outline-offset: -3px }
+.yard canvas { display: block; width: 100%; height: 100dvh; touch-action: none; cursor: crosshair; outline-offset: -3px }
 .yard aside { display: grid; align-content: start; gap: 0.7rem; padding: 1rem 1.25rem; overflow-y: auto }
 .yard h1 { font: 700 1.6rem Georgia, serif; color: #ffe2a8 }
 .yard h2 { font-size: 1rem }
@@ -11,6 +11,14 @@
 .yard .segmented { width: 100% }
 .yard .segmented button { flex: 1 }
 .yard button.primary { width: 100%; min-height: 2.75rem }
+
+/* What's written over the yard lets a drag through to the canvas. */
+.lawn { position: relative }
+.lawn > :not(canvas) { position: absolute; left: 50%; width: max-content; max-width: 94%; text-align: center; pointer-events: none }
+
+.final { top: 50%; translate: -50% -50%; padding: 0.35em 0.8em; border: 3px solid #ffe2a8; border-radius: 1rem; font: 700 clamp(2.6rem, 7vw, 5.5rem) / 1.15 Georgia, serif; color: white; background: #b3302aee }
+.final.blue { background: #2259b8ee }
+.yard .final > * { margin: 0; font: inherit; color: inherit }
 
 .scores { display: grid; grid-template-columns: 1fr 1fr; gap: 0.5rem }
 .score { display: grid; padding: 0.5rem; border-radius: 0.6rem; text-align: center; color: white; background: #b3302a }

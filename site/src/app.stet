@@ -102,21 +102,10 @@ fn keep_painted(canvas: HTMLCanvasElement) {
 
 view Page() {
   <main class="yard dark">
-    <canvas
-      tabindex="0"
-      role="img"
-      aria-label="The board. Drag on it, or use the arrow keys, to aim."
-      on.mount={await keep_painted(element)}
-      on.pointerdown={press(event)}
-      on.pointermove={drag(event)}
-      on.pointerup={@is_dragging = false}
-      on.pointercancel={@is_dragging = false}
-      on.keydown.left.prevent={aim_at(@spot.across - 20, @spot.along)}
-      on.keydown.right.prevent={aim_at(@spot.across + 20, @spot.along)}
-      on.keydown.up.prevent={aim_at(@spot.across, @spot.along + 20)}
-      on.keydown.down.prevent={aim_at(@spot.across, @spot.along - 20)}
-      on.keydown.space.prevent={if not event.repeat { play.throw_bag(@aimed) }}
-    ></canvas>
+    <div class="lawn">
+      <Board/>
+      <panels.FinalScore/>
+    </div>
     <aside>
       <h1>"Bags on the Board"</h1>
       <panels.Scoreboard/>
@@ -125,6 +114,24 @@ view Page() {
       <panels.NewMatch/>
     </aside>
   </main>
+}
+
+view Board() {
+  <canvas
+    tabindex="0"
+    role="img"
+    aria-label="The board. Drag on it, or use the arrow keys, to aim."
+    on.mount={await keep_painted(element)}
+    on.pointerdown={press(event)}
+    on.pointermove={drag(event)}
+    on.pointerup={@is_dragging = false}
+    on.pointercancel={@is_dragging = false}
+    on.keydown.left.prevent={aim_at(@spot.across - 20, @spot.along)}
+    on.keydown.right.prevent={aim_at(@spot.across + 20, @spot.along)}
+    on.keydown.up.prevent={aim_at(@spot.across, @spot.along + 20)}
+    on.keydown.down.prevent={aim_at(@spot.across, @spot.along - 20)}
+    on.keydown.space.prevent={if not event.repeat { play.throw_bag(@aimed) }}
+  ></canvas>
 }
 
 view Controls() {

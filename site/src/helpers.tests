@@ -50,6 +50,7 @@ pub fn tallies(tab: BrowserTab) -> List<Text> { tab.texts(css(".score small")) }
 
 pub fn status(tab: BrowserTab) -> Text { tab.texts(role(:status)).join("|") }
 pub fn scores(tab: BrowserTab) -> List<Text> { tab.texts(css(".score strong")) }
+pub fn final_score(tab: BrowserTab) -> List<Text> { tab.texts(css(".final > *")) }
 
 // Plays until the round can be scored. `first` has the throws of the side that throws first.
 pub fn play_round(tab: BrowserTab, first: [Throw], second: [Throw]) {

@@ -42,6 +42,14 @@ pub view Scoreboard() {
   <p><b role="status">{news()}</b><span class="muted">" · first to {play.game.goal}"</span></p>
 }
 
+pub view FinalScore() {
+  winner = play.game.winner() else return
+  <section class="final" class.blue={winner == :blue}>
+    <h2>"{play.name_of(winner)} won"</h2>
+    <p>"{play.game.score(winner)} to {play.game.score(winner.other())}"</p>
+  </section>
+}
+
 pub view RivalsHead() {
   <section>
     <h2>"In {play.opponent.title}'s head"</h2>

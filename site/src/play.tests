@@ -1,7 +1,7 @@
 import test_tabs { BrowserTab, css, wait }
 import ./helpers {
   SteadyHands, all_in, all_out, play_round, scores, status, come_down, dropped_at, in_hole,
-  on_grass, open_yard, take_turn, tallies, wait_for_turn,
+  final_score, on_grass, open_yard, take_turn, tallies, wait_for_turn,
 }
 
 with test_tabs, Luck = SteadyHands {}
@@ -66,16 +66,19 @@ test "the player wins at 21 and not at 20, and can then play again" {
   expect tallies(tab) == ["12 this round · 0 left", "4 this round · 0 left"]
   expect status(tab) == "You took the round by 8"
   tab.click("Score the round")
-  expect scores(tab) == ["20", "0"] and status(tab) == "You to throw"
+  expect scores(tab) == ["20", "0"] and status(tab) == "You to throw" and final_score(tab) == []
 
   play_round(tab, [on_grass, on_grass, on_grass, dropped_at(200, 300)], all_out)
   tab.click("Score the round")
   expect scores(tab) == ["21", "0"] and status(tab) == "You won the match!"
+  expect final_score(tab) == ["You won", "21 to 0"]
+  (banner, yard) = (tab.bounding_box(css(".final")), tab.bounding_box(helpers.canvas()))
+  expect banner.overlaps(yard) and banner.height > 150.0
   expect_no_more_throws(tab)
 
   tab.click("Play again")
   expect scores(tab) == ["0", "0"] and status(tab) == "You to throw"
-  expect tab.is_enabled("Throw") and tab.is_visible("· first to 21")
+  expect tab.is_enabled("Throw") and tab.is_visible("· first to 21") and final_score(tab) == []
 }
 
 test "the rival throws first once it has scored, even after a tie, and can win" {
@@ -96,6 +99,7 @@ test "the rival throws first once it has scored, even after a tie, and can win" 
   play_round(tab, all_in, all_out)
   tab.click("Score the round")
   expect scores(tab) == ["0", "24"] and status(tab) == "Walt won the match!"
+  expect final_score(tab) == ["Walt won", "24 to 0"]
   expect tab.texts(css(".score span")) == ["You", "Walt"]
   expect_no_more_throws(tab)
 
