@@ -76,6 +76,11 @@ fn point(event: PointerEvent) {
   aim_at(pointed.across, pointed.along)
 }
 
+fn press_space(event: KeyEvent) {
+  if event.repeat { return }
+  if play.game.round.is_complete() { play.score_round() } else { play.throw_bag(@aimed) }
+}
+
 // Paints a frame only when the scene or the canvas's size has changed.
 fn keep_painted(canvas: HTMLCanvasElement) {
   pen = canvas.get_context("2d") else return
@@ -130,7 +135,7 @@ view Board() {
     on.keydown.right.prevent={aim_at(@spot.across + 20, @spot.along)}
     on.keydown.up.prevent={aim_at(@spot.across, @spot.along + 20)}
     on.keydown.down.prevent={aim_at(@spot.across, @spot.along - 20)}
-    on.keydown.space.prevent={if not event.repeat { play.throw_bag(@aimed) }}
+    on.keydown.space.prevent={press_space(event)}
   ></canvas>
 }
 

@@ -219,3 +219,15 @@ test "each side's bags in the hole and on the board are counted, until the round
   tab.click("Score the round")
   expect tab.texts(css(".score li")).all(count => count.starts_with("0 "))
 }
+
+test "Space on the board scores a waiting round, and that press throws nothing" {
+  set_time_limit(120s)
+  tab = open_yard()
+  play_round(tab, all_in, all_out)
+  tab.focus(helpers.canvas())
+  tab.key_down("space")
+  expect scores(tab) == ["12", "0"]
+  tab.key_repeat("space")
+  tab.key_up("space")
+  expect Luck.release.calls.size == 8 and status(tab) == "You to throw"
+}
