@@ -28,7 +28,8 @@
 .score ul { margin: 0.25rem 0 0; padding: 0.25rem 0 0; border-top: 1px solid #fff5; list-style: none; font-size: 0.8rem; line-height: 1.25 }
 .score li { margin: 0 }
 
-.thought { display: flex; justify-content: space-between; margin: 0; padding: 0.1rem 0.5rem; border-radius: 0.3rem }
+.thought, .headings { display: flex; justify-content: space-between; margin: 0; padding: 0.1rem 0.5rem; border-radius: 0.3rem }
+.headings { margin-top: 0.4rem; font-size: 0.8rem }
 .thought.chosen { color: white; background: #2259b8 }
 
 @media (max-width: 44rem) {

@@ -55,8 +55,12 @@ pub view RivalsHead() {
     <h2>"In {play.opponent.title}'s head"</h2>
     <small class="muted">
       "Wobbles up to {play.opponent.wobble / 10} cm. Tries each throw {rival.tries_per_plan} times, "
-      "and rates it for points and position."
+      "and rates it by the points that it gains on you, on average. Having a bag in the lane "
+      "counts for {rival.lane_bonus} more, until the round's last throw."
     </small>
+    if not play.thoughts.is_empty() {
+      <p class="headings muted"><span>"Plan"</span><span>"Points gained on you"</span></p>
+    }
     for i, thought in play.thoughts key i {
       <p class="thought" class.chosen={play.chosen == i}>
         <span>"{thought.plan.tactic.label}, {thought.plan.detail}"</span>

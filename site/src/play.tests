@@ -49,6 +49,8 @@ test "the rival throws the plan that the panel marks, which is the one that it r
   ]
 
   expect tab.texts(css(".thought span:last-child")) == rated.map(it => it.worth().to_fixed(1))
+  expect tab.texts(css(".headings span")) == ["Plan", "Points gained on you"]
+  expect tab.has_text(css("aside"), "Having a bag in the lane counts for 1.8 more")
   best = rated.max_by(it => it.worth()) else panic("it always has plans")
   expect tab.texts(css(".thought.chosen span:first-child")) == ["Over the top, at the hole"]
   expect best.plan.tactic == :over and Luck.release.calls[1].args.aimed == best.plan.throw

@@ -34,7 +34,7 @@ pub const tries_per_plan = 7
 
 // What a bag in the lane is worth beyond its point, since it's in the other side's way and may yet
 // be pushed in.
-const lane_bonus = 1.8
+pub const lane_bonus = 1.8
 
 pub fn plans(lying: [Bag]) -> List<Plan> {
   var found: List<Plan> = [
