@@ -3,6 +3,7 @@ import browser
 import ../camera { Camera, Lens }
 import ../flight { Flight }
 import ../throwing { Throw, Wobble }
+import ../vector { Vector }
 import ./backyard
 import ./bags { SeenBag }
 import ./brush { Brush, on_deck, ring }
@@ -24,7 +25,7 @@ pub fn Scene.draw(self, pen: CanvasRenderingContext2D, width: F64, height: F64) 
 // Shows the end of the arc, the circle that the bag will land in, and its slide on a bare board.
 fn draw_guide(brush: Brush, guide: Guide) {
   (path, spot) = (Flight(guide.throw), guide.throw.spot.local())
-  fall = List.filled_by(12, i => path.position_at(path.seconds * (1.0 - 0.03 * F64(i))))
+  fall = end_of_arc(path)
   stop = min(spot.y + path.slide(), 1.4)
   tip = on_deck(spot.x, stop)
   for (color, pixels) in [("#14281e66", 5.0), (guide.color[..], 2.5)] {
@@ -35,4 +36,9 @@ fn draw_guide(brush: Brush, guide: Guide) {
     barbs = [on_deck(spot.x - 0.025, stop - 0.04), tip, on_deck(spot.x + 0.025, stop - 0.04)]
     brush.stroke(barbs, color, pixels)
   }
+}
+
+// The last third of a flight, in steps that are too short to show as corners.
+fn end_of_arc(path: Flight) -> List<Vector> {
+  List.filled_by(331, i => path.position_at(path.seconds * (1.0 - 0.001 * F64(i))))
 }

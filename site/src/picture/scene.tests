@@ -5,7 +5,6 @@ import ../throwing { Spot }
 import ../toss
 import ../board
 import ../camera
-import ../vector { Vector }
 
 with test_tabs, Luck = SteadyHands {}
 
@@ -187,4 +186,16 @@ test "a bag is seen moving along its flight, and the others are seen where they 
 
   expect moments[0] < moments[1] < path.handover_time()
   expect (moments[1] - moments[0]).is_near(0.06, 0.015)
+}
+
+test "the guide's arc never turns by as much as a degree at once" {
+  spot = Spot { across: each(-450, 0, 450), along: each(0, 420, 1220) }
+  path = Flight(Throw { spot, arc: each(20, 36, 60), face: :slick })
+  lens = Lens(camera.on_board, 928.0, 800.0)
+  pixels = end_of_arc(path).map(point => lens.pixel(point))
+  steps = List.filled_by(pixels.size - 1, i => {
+    Vector { x: pixels[i + 1].x - pixels[i].x, y: pixels[i + 1].y - pixels[i].y }.unit()
+  })
+
+  for i in 1..steps.size { expect steps[i].dot(steps[i - 1]) > (1.0).to_radians().cos() }
 }
