@@ -11,10 +11,15 @@
 .yard .segmented { width: 100% }
 .yard .segmented button { flex: 1 }
 .yard button.primary { width: 100%; min-height: 2.75rem }
+.yard button.held { touch-action: none; -webkit-user-select: none; user-select: none; -webkit-touch-callout: none }
 
 /* What's written over the yard lets a drag through to the canvas. */
 .lawn { position: relative }
 .lawn > :not(canvas) { position: absolute; left: 50%; width: max-content; max-width: 94%; text-align: center; pointer-events: none }
+
+.swing-news { top: 0.75rem; translate: -50%; display: grid; justify-items: center; gap: 0.35rem }
+.swing-news p { margin: 0; padding: 0.3em 0.9em; border-radius: 1em; font-size: clamp(1rem, 2vw, 1.4rem); font-weight: 600; color: white; background: #16241de6 }
+.swing-news .hint { color: #16241d; background: white }
 
 .final { top: 50%; translate: -50% -50%; padding: 0.35em 0.8em; border: 3px solid #ffe2a8; border-radius: 1rem; font: 700 clamp(2.6rem, 7vw, 5.5rem) / 1.15 Georgia, serif; color: white; background: #b3302aee }
 .final.blue { background: #2259b8ee }

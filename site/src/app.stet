@@ -1,11 +1,13 @@
 // The yard's canvas, and the controls that aim a throw.
 import browser
 import ./camera { Lens, Pixel }
+import ./grip
 import ./luck { Chance, Luck }
 import ./panels
 import ./picture/bags { SeenBag }
 import ./picture/scene { Guide, Scene }
 import ./play
+import ./swing
 import ./throwing { Arc, Spot, Throw }
 import ./contest
 
@@ -42,7 +44,7 @@ fn seen_bags() -> List<SeenBag> {
 
 fn guides() -> List<Guide> {
   if play.can_throw {
-    return [Guide { throw: @aimed, wobble: play.player_wobble, color: "#fff" }]
+    return [Guide { throw: @aimed, wobble: swing.steady_wobble, color: "#fff" }]
   }
 
   is_thinking =
@@ -78,7 +80,13 @@ fn point(event: PointerEvent) {
 
 fn press_space(event: KeyEvent) {
   if event.repeat { return }
-  if play.game.round.is_complete() { play.score_round() } else { play.throw_bag(@aimed) }
+  if play.game.round.is_complete() {
+    play.score_round()
+  } else if play.hand == :swing {
+    grip.press_key(event, @aimed)
+  } else {
+    play.throw_steadily(@aimed)
+  }
 }
 
 // Paints a frame only when the scene or the canvas's size has changed.
@@ -106,9 +114,17 @@ fn keep_painted(canvas: HTMLCanvasElement) {
 }
 
 view Page() {
-  <main class="yard dark">
+  // A swing is let go wherever the pointer or the focus has got to, so the whole page listens.
+  <main
+    class="yard dark"
+    on.pointerup={grip.lift(event)}
+    on.keyup={grip.lift_key(event)}
+    on.keydown={grip.ignore_repeat(event)}
+    on.contextmenu={if play.swinging is not none { event.prevent_default() }}
+  >
     <div class="lawn">
       <Board/>
+      <panels.SwingNews/>
       <panels.FinalScore/>
     </div>
     <aside>
@@ -151,7 +167,14 @@ view Controls() {
     <NextMove/>
     <small class="muted">
       "Drag on the board to aim, or Tab to it for the arrow keys and Space. "
-      "Your bag lands in the ring, within {play.player_wobble / 10} cm. "
+      if play.hand == :swing {
+        "Hold Throw to swing, and let go on the meter's mark, at {swing.mark.ms()} ms. Your bag "
+        "lands in the ring: within {swing.tightest / 10} cm on the mark, and 1 cm more for each "
+        "10 ms early or late, up to {swing.widest / 10}. A swing that's held too long or cut off "
+        "is still thrown. For no timing, choose Steady hand under New match. "
+      } else {
+        "Your bag lands in the ring, within {swing.steady_wobble / 10} cm. "
+      }
       "The hole is 3 and the board is 1, and only the difference scores."
     </small>
   </section>
@@ -161,23 +184,42 @@ view Controls() {
 view NextMove() {
   <div tabindex="-1" on.focus={Window.focus("next-move")}>
     if play.game.winner() is not none {
-      <button id="next-move" class="primary" on.click={play.start(play.opponent)}>
+      <button id="next-move" class="primary" on.click={play.start(play.opponent, play.hand)}>
         "Play again"
       </button>
     } else if play.game.round.is_complete() {
       <button id="next-move" class="primary" on.click={play.score_round()}>
         "Score the round"
       </button>
+    } else if play.hand == :swing {
+      <SwingButton/>
     } else {
       // A button that's really disabled would drop the focus.
       <button
         id="next-move"
         class="primary"
         aria-disabled={not play.can_throw}
-        on.click={play.throw_bag(@aimed)}
+        on.click={play.throw_steadily(@aimed)}
       >
         "Throw"
       </button>
     }
   </div>
+}
+
+// A touch is kept from the browser, which would turn it into a menu, or into a click on whichever
+// button is here when the finger lifts.
+view SwingButton() {
+  <button
+    id="next-move"
+    class="primary held"
+    aria-disabled={not play.can_throw}
+    on.pointerdown={grip.press(event, @aimed)}
+    on.pointermove={grip.slide(event)}
+    on.keydown={grip.press_key(event, @aimed)}
+    on.touchstart={event.prevent_default()}
+    on.contextmenu={event.prevent_default()}
+  >
+    "Throw"
+  </button>
 }

@@ -4,8 +4,7 @@ import ./throwing { Face }
 
 test "a player who throws every bag away loses the round by all that the rival has" with test_tabs {
   set_time_limit(120s)
-  tab = open_tab("/")
-  tab.set_frame_rate(2)
+  tab = open_yard()
   for _ in 0..23 { tab.press_in(css("canvas"), "left") }
   for _ in 0..4 {
     expect becomes_true(60s, () => tab.is_enabled("Throw"))
@@ -20,8 +19,7 @@ test "a player who throws every bag away loses the round by all that the rival h
 }
 
 test "a new match drops the bag that's in the air" with test_tabs {
-  tab = open_tab("/")
-  tab.set_frame_rate(2)
+  tab = open_yard()
   tab.click("Throw")
   expect tab.is_disabled("Throw")
   tab.click("New match")
@@ -194,7 +192,7 @@ test "a held key throws once and aims again and again, wherever it works"
   helpers.wait_for_turn(tab)
   tab.key_repeat(key)
   tab.key_up(key)
-  players = Luck.release.calls.filter(call => call.args.wobble == play.player_wobble)
+  players = Luck.release.calls.filter(call => call.args.wobble == swing.steady_wobble)
   expect players.map(call => call.args.aimed.spot.across) == [60]
 }
 

@@ -1,9 +1,13 @@
 // What the page tests share.
-import test_tabs { BrowserTab, becomes_true, css, open_tab, role, wait }
+import test_tabs { BrowserTab, becomes_true, css, open_blank_tab, open_tab, role, wait }
+import json
 import ./board
 import ./camera { Lens, Pixel }
+import ./kept { Kept }
 import ./luck { Luck }
+import ./scoring { Lie }
 import ./throwing { Spot, Throw, Wobble }
+import ./toss
 import ./vector { Vector }
 
 // Every throw is true, unless the test says where it comes down with `come_down`.
@@ -29,12 +33,71 @@ pub fn come_down(throws: [Throw]) {
   for throw in throws { Luck.release.answer_next(throw) }
 }
 
+pub const storage_key = "bags-on-the-board"
+
 // Every frame has to be painted, so a match is much quicker with few of them.
-pub fn open_yard() -> BrowserTab {
+pub fn visit_yard() -> BrowserTab {
   tab = open_tab("/")
   tab.set_frame_rate(2)
   tab
 }
+
+// Opens the match that's kept, or else a new one with Steady hand, so that a click throws.
+pub fn open_yard() -> BrowserTab {
+  tab = open_blank_tab()
+  if tab.stored(:local, storage_key) is none {
+    tab.store(:local, storage_key, json.encode(Kept { ..kept.fresh, hand: :steady }))
+  }
+
+  tab.visit("/")
+  tab.set_frame_rate(2)
+  tab
+}
+
+pub type Grip = mouse | finger | space | enter | space_on_board
+
+pub fn Grip.press(self, tab: BrowserTab) {
+  match self {
+    :mouse => {
+      tab.hover("Throw")
+      tab.pointer_down()
+    }
+    :finger => tab.finger_down("Throw", 40.0, 20.0)
+    else => {
+      tab.focus(if self == :space_on_board { canvas() } else { "Throw" })
+      tab.key_down(@key())
+    }
+  }
+}
+
+pub fn Grip.release(self, tab: BrowserTab) {
+  match self {
+    :mouse => tab.pointer_up()
+    :finger => tab.finger_up()
+    else => tab.key_up(@key())
+  }
+}
+
+// A key that's held goes on repeating.
+pub fn Grip.repeat(self, tab: BrowserTab) {
+  if self is not :mouse | :finger { tab.key_repeat(@key()) }
+}
+
+fn Grip.key(self) -> Str { if self == :enter { "enter" } else { "space" } }
+
+pub fn hold(tab: BrowserTab, time: Duration, grip: Grip = :mouse) {
+  grip.press(tab)
+  wait(time)
+  grip.release(tab)
+}
+
+// The line on the last swing, and then any advice to hold.
+pub fn swing_news(tab: BrowserTab) -> List<Text> { tab.texts(css(".swing-news p")) }
+
+// A wobble shows who threw each bag.
+pub fn wobbles() -> List<Int> { Luck.release.calls.map(call => Int(call.args.wobble)) }
+
+pub const untouched: List<Text> = List.filled(2, "0 this round · 4 left")
 
 // Throws, and waits for the rival's answer if there is one.
 pub fn take_turn(tab: BrowserTab) {
@@ -79,4 +142,30 @@ pub fn wait_for_moment(is_reached: fn() -> Bool) {
   }
 
   expect is_reached()
+}
+
+// A match with swings, in which Dee threw first and the round's last bag is the player's.
+pub fn open_before_last_bag() -> BrowserTab {
+  var match_so_far = kept.fresh
+  for _ in 0..4 {
+    for lie in [Lie.removed, Lie.in_hole] {
+      match_so_far.game.record_throw(match_so_far.game.round.lies + [lie])
+    }
+  }
+
+  match_so_far.game.score_round()
+  for _ in 0..7 {
+    match_so_far.bags = toss.play_out(match_so_far.bags, on_grass)
+    match_so_far.game.record_throw(match_so_far.bags.map(thrown => thrown.lie))
+  }
+
+  open_kept(json.encode(match_so_far))
+}
+
+pub fn open_kept(text: Str) -> BrowserTab {
+  tab = open_blank_tab()
+  tab.store(:local, storage_key, text)
+  tab.visit("/")
+  tab.set_frame_rate(2)
+  tab
 }

@@ -3,14 +3,25 @@ import json { Json }
 import ./bag { Bag }
 import ./contest { Match }
 import ./rival { Rival }
+import ./swing { Hand, Timing }
 import ./throwing { Spot, Throw }
 import ./toss
 
 // The bags are kept bead by bead, so that opening the page neither plays them out again nor
 // disturbs them. `last_aim` is what the player chose for their last throw, before its wobble.
 // `in_air` is a throw that has left the hand, wobble and all, and that `game` and `bags` don't have
-// yet.
-pub data Kept { opponent: Rival, game: Match, bags: List<Bag>, last_aim: Throw, in_air: Throw? }
+// yet. `last_timing` is how the player's last swing of this match ended. A match that was kept
+// before there were swings has no `hand`, and goes on with a steady one.
+pub data Kept {
+  opponent: Rival,
+  game: Match,
+  bags: List<Bag>,
+  last_aim: Throw,
+  in_air: Throw?,
+  hand: Hand = :steady,
+  last_timing: Timing? = none,
+}
+
 Kept is Json { is_saved = true }
 
 // What a first visit starts with.
@@ -20,6 +31,7 @@ pub const fresh = Kept {
   bags: [],
   last_aim: Throw { spot: Spot { across: 0, along: 420 }, arc: 36, face: :slick },
   in_air: none,
+  hand: :swing,
 }
 
 const storage_key = "bags-on-the-board"
@@ -45,6 +57,7 @@ fn Kept.is_possible(self) -> Bool {
     and @bags.all(toss.could_be_left)
     and @last_aim.spot.nearest_aim() == @last_aim.spot
     and (@in_air is not some(throw) or (@game.thrower() is not none and is_in_reach(throw.spot)))
+    and (@hand == :swing or @last_timing is none)
 }
 
 // A bag that's thrown much further than this might never come down.

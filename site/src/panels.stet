@@ -3,6 +3,7 @@ import widgets/dialog
 import ./play
 import ./rival { Rival }
 import ./scoring { Side }
+import ./swing { Hand }
 
 fn news() -> Text {
   if play.game.winner() is some(side) { return "{play.name_of(side)} won the match!" }
@@ -42,6 +43,13 @@ pub view Scoreboard() {
   <p><b role="status">{news()}</b><span class="muted">" · first to {play.game.goal}"</span></p>
 }
 
+pub view SwingNews() {
+  <div class="swing-news" aria-live="polite">
+    if play.last_timing is some(timing) { <p class="timing">{timing.line()}</p> }
+    if play.was_too_short { <p class="hint">"Hold to swing, and let go on the mark"</p> }
+  </div>
+}
+
 pub view FinalScore() {
   winner = play.game.winner() else return
   <section class="final" class.blue={winner == :blue}>
@@ -72,16 +80,32 @@ pub view RivalsHead() {
 
 pub view NewMatch() {
   var is_open = false
+  var hand = play.hand
 
-  <button on.click={@is_open = true}>"New match"</button>
+  fn open() {
+    @hand = play.hand
+    @is_open = true
+  }
+
+  <button on.click={open()}>"New match"</button>
   if @is_open {
-    <dialog.Dialog aria-label="Choose a rival" on.close={@is_open = false}>
+    <dialog.Dialog aria-label="Choose a hand and a rival" on.close={@is_open = false}>
       <div class="stack">
+        <h2>"How will you throw?"</h2>
+        <div class="segmented">
+          for choice in Hand.all {
+            <button aria-pressed={@hand == choice} on.click={@hand = choice}>{choice.label}</button>
+          }
+        </div>
+        <small class="muted">
+          "Time a swing for a wobble of {swing.tightest / 10} to {swing.widest / 10} cm, or throw "
+          "with one press, within {swing.steady_wobble / 10} cm."
+        </small>
         <h2>"Who will you play?"</h2>
         for choice in Rival.all {
           <button
             on.click={
-              play.start(choice)
+              play.start(choice, @hand)
               @is_open = false
             }
           >

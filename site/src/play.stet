@@ -1,4 +1,5 @@
 // The match that's being played, and the steps that move it on.
+import browser
 import worker
 import ./bag { Bag }
 import ./contest { Match }
@@ -7,11 +8,11 @@ import ./kept { Kept }
 import ./luck { Luck }
 import ./rival { Rival, Thought }
 import ./scoring { Side }
+import ./swing { Hand, Holder, Swing, Timing }
 import ./throwing { Throw, Wobble }
 import ./toss { Toss }
 
 pub const player = Side.red
-pub const player_wobble = 120
 
 // A landing is over in a blink, so it's shown at this share of its real speed.
 const landing_pace = 0.6
@@ -21,15 +22,25 @@ var loaded = kept.load()
 live opened = @loaded else kept.fresh
 
 pub var opponent = @opened.opponent
+pub var hand = @opened.hand
 pub var game = @opened.game
 pub var bags = @opened.bags
 pub var last_aim = @opened.last_aim
+pub var last_timing = @opened.last_timing
 pub var thoughts: List<Thought> = []
 pub var chosen: Int? = none
 pub var is_busy = @opened.in_air is not none
 
 // Whether a bag has left the hand of the side whose turn it is, and hasn't been counted yet.
 pub var is_bag_moving = @opened.in_air is not none
+
+pub var swinging: Swing? = none
+
+// Whether the player's last press was too short to be a swing.
+pub var was_too_short = false
+
+// A busy page can hear of a press well after it began, so its time is compared with this.
+var turn_began = 0.0
 
 // Whether this match stands in for one that couldn't be read. That's said until the next move.
 pub var is_stand_in = false
@@ -39,6 +50,12 @@ tested claim @is_busy or @bags.map(thrown => thrown.lie) == @game.round.lies
 
 pub live can_throw = not @is_busy and @game.thrower() == player
 
+// Nothing else moves the match on while a swing is held.
+tested claim @swinging is none or (@can_throw and @hand == :swing)
+
+// The wobble of the player's last throw, which is also the one that its ring and its line show.
+pub live last_wobble = swing.earned_by(@last_timing)
+
 pub fn name_of(side: Side) -> Text {
   if side == player { "You" } else { @opponent.title }
 }
@@ -47,7 +64,7 @@ task pick_up {
   if @loaded is some(unfinished) {
     carry_on(none, @opponent, in_air: unfinished.in_air)
   } else {
-    start(@opponent)
+    start(@opponent, @hand)
     @is_stand_in = true
   }
 }
@@ -59,14 +76,28 @@ fn keep(in_air: Throw? = none) {
     and identical(saved.bags, @bags)
     and saved.last_aim == @last_aim
     and saved.in_air == in_air
+    and saved.hand == @hand
+    and saved.last_timing == @last_timing
 
   @is_stand_in = false
-  kept.save(Kept { opponent: @opponent, game: @game, bags: @bags, last_aim: @last_aim, in_air })
+  kept.save(Kept {
+    opponent: @opponent,
+    game: @game,
+    bags: @bags,
+    last_aim: @last_aim,
+    in_air,
+    hand: @hand,
+    last_timing: @last_timing,
+  })
 }
 
-pub fn start(against: Rival) {
+pub fn start(against: Rival, hand: Hand) {
   carry_on.stop()
   @opponent = against
+  @hand = hand
+  @swinging = none
+  @was_too_short = false
+  @last_timing = none
   @game = Match(contest.usual_goal)
   @is_busy = false
   @is_bag_moving = false
@@ -74,9 +105,44 @@ pub fn start(against: Rival) {
   keep()
 }
 
-pub fn throw_bag(aimed: Throw) {
+pub fn throw_steadily(aimed: Throw) {
+  if @hand == :steady { throw_bag(aimed, none) }
+}
+
+fn now() -> F64 { window.performance.now() }
+
+pub fn begin_swing(aimed: Throw, holder: Holder, time: F64) {
+  if @hand != :swing or not @can_throw or time < @turn_began or @swinging is not none { return }
+  @swinging = Swing { aimed, holder, began: time }
+  @was_too_short = false
+}
+
+task time_swing {
+  run while @swinging is some(held)
+
+  await sleep(swing.longest - held.held_at(now()))
+  end_swing(:too_long)
+}
+
+pub fn let_go(holder: Holder, time: F64) {
+  held = @swinging else return
+  if holder != held.holder { return }
+  timing = swing.let_go(held.held_at(time))
+  @was_too_short = timing is none
+  end_swing(timing)
+}
+
+// With no timing, the press was too short to count.
+fn end_swing(timing: Timing?) {
+  held = @swinging else return
+  @swinging = none
+  if timing is not none { throw_bag(held.aimed, timing) }
+}
+
+fn throw_bag(aimed: Throw, timing: Timing?) {
   if not @can_throw { return }
   @last_aim = aimed
+  @last_timing = timing
   carry_on(aimed, @opponent)
 }
 
@@ -104,7 +170,7 @@ action carry_on(aimed: Throw?, against: Rival, in_air: Throw? = none) {
     if think called {
       wobble == against.wobble and last think(against) returned reply and throw == reply
     } else {
-      wobble == 120 and throw == aimed
+      wobble == old @last_wobble and throw == aimed
     }
   }
 
@@ -120,15 +186,17 @@ action carry_on(aimed: Throw?, against: Rival, in_air: Throw? = none) {
 
   claim before Luck.release(_, _) { in_air is none or fly returned _ }
 
+  earned = @last_wobble
   @is_busy = true
   if in_air is some(throw) { await fly(throw, @bags) }
-  if aimed is some(throw) { await pitch(throw, player_wobble) }
+  if aimed is some(throw) { await pitch(throw, earned) }
   if @game.thrower() == player.other() {
     reply = await think(against)
     await pitch(reply, against.wobble)
   }
 
   @is_busy = false
+  @turn_began = now()
 }
 
 fn think(against: Rival) -> Throw {

@@ -2,7 +2,8 @@
 import test_tabs { BrowserTab, TestColor, css, role, wait }
 import ./helpers {
   SteadyHands, all_in, all_out, canvas, come_down, dropped_at, in_hole, on_grass, open_yard,
-  play_round, scores, status, take_turn, tallies, wait_for_moment, wait_for_turn,
+  play_round, scores, status, take_turn, tallies, untouched, wait_for_moment, wait_for_turn,
+  wobbles,
 }
 import ./flight { Flight }
 import ./luck { Luck }
@@ -16,11 +17,6 @@ fn choose_rival(tab: BrowserTab, name: Str) {
 }
 
 fn names(tab: BrowserTab) -> List<Text> { tab.texts(css(".score span")) }
-
-// A wobble shows who threw each bag.
-fn wobbles() -> List<Int> { Luck.release.calls.map(call => Int(call.args.wobble)) }
-
-const untouched: List<Text> = List.filled(2, "0 this round · 4 left")
 
 test "the rival, the round and the turn outlast a reload, and the closing of the tab" {
   set_time_limit(120s)
@@ -192,7 +188,7 @@ const crowded: List<Throw> = [
   in_hole,
 ]
 
-const key = "bags-on-the-board"
+const key = helpers.storage_key
 
 fn kept_text(tab: BrowserTab) -> Text { tab.stored(:local, key) else panic("nothing is kept") }
 
@@ -244,8 +240,13 @@ test "what can't be read, or couldn't be a match, gives way to a new match and a
   tab.reload()
   expect notices(tab) == ["The old match couldn't be read. This one is new."]
   expect names(tab) == ["You", "Dee"] and scores(tab) == ["0", "0"] and tallies(tab) == untouched
-  if each(true, false) { tab.click("Throw") } else { tab.reload() }
-  expect notices(tab) == [] and names(tab) == ["You", "Dee"]
+  if each(true, false) {
+    tab.reload()
+    expect notices(tab) == []
+  }
+
+  helpers.hold(tab, 900ms)
+  expect notices(tab) == [] and names(tab) == ["You", "Dee"] and wobbles() == [80]
 }
 
 test "if the browser won't keep the match, play goes on, and a reload doesn't go back a throw" {
@@ -284,4 +285,52 @@ test "two tabs play on separately, and the match of the one that moved last is k
   idler.reload()
   expect (names(idler), tallies(idler)) == (names(mover), tallies(mover))
   expect tallies(idler)[1] == "0 this round · 2 left"
+}
+
+test "Steady hand is chosen for a match, and lasts through a reload and Play again" {
+  set_time_limit(300s)
+  tab = helpers.visit_yard()
+  tab.click("New match")
+  expect tab.texts(css("dialog [aria-pressed=true]")) == ["Swing"]
+  tab.click("Steady hand")
+  tab.click("Walt")
+  for _ in 0..2 {
+    play_round(tab, all_in, all_out)
+    tab.click("Score the round")
+    tab.reload()
+  }
+
+  tab.click("Play again")
+  take_turn(tab)
+  expect wobbles().chunks(2).map(pair => (pair[0], pair[1])) == List.filled(9, (120, 260))
+  expect helpers.swing_news(tab) == []
+}
+
+test "the hand changes only with a new match" {
+  tab = open_yard()
+  tab.click("New match")
+  tab.click("Swing")
+  tab.click("Keep playing")
+  tab.click("Throw")
+  tab.click("New match")
+  expect tab.texts(css("dialog [aria-pressed=true]")) == ["Steady hand"]
+  tab.click("Swing")
+  tab.click("Dee")
+  tab.reload()
+  helpers.hold(tab, 900ms)
+  expect wobbles() == [120, 80]
+}
+
+// The page wrote this before it had swings. Each side has a bag on the board.
+const before_swings: Str = embed "kept_before_swings.json"
+
+test "a match that was kept before there were swings goes on where it was, with Steady hand" {
+  tab = helpers.open_kept(before_swings)
+  expect names(tab) == ["You", "June"] and scores(tab) == ["7", "5"] and notices(tab) == []
+  expect tallies(tab) == List.filled(2, "1 this round · 3 left") and status(tab) == "You to throw"
+  tab.click("Throw")
+  expect wobbles() == [120]
+
+  // It's kept again as the bag leaves the hand, with the others just as they lay.
+  expect kept_text(tab).starts_with(before_swings.cut_text(`,"last_aim"`).0)
 }

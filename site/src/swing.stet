@@ -1,5 +1,12 @@
-// What the timing of a press earns.
-import ./throwing { Wobble }
+// How the player throws, and what the timing of a press earns.
+import ./throwing { Throw, Wobble }
+
+pub table Hand | label: Str {
+  swing        | "Swing"
+  steady       | "Steady hand"
+}
+
+pub const steady_wobble = 120
 
 // These are all counted from the press.
 pub const counts_from = 200ms
@@ -8,6 +15,16 @@ pub const longest = 1500ms
 
 pub const tightest = 80
 pub const widest = 300
+
+// Only what began a swing can let it go.
+pub type Holder = pointer(id: Int) | key(code: Text)
+
+// A press that's being held. Its times are in milliseconds, on the clock of events and frames.
+pub data Swing { aimed: Throw, holder: Holder, began: F64 }
+
+pub fn Swing.held_at(self, time: F64) -> Duration {
+  (1000.0 * (time - @began)).round().to_int_clamped() * 1us
+}
 
 // How far from the mark a swing was let go, in whole tens of milliseconds. Early is negative.
 pub type Miss = Int where -70 <= it < 60
@@ -43,6 +60,13 @@ pub fn Timing.wobble(self) -> Wobble {
 
   :let_go(miss) = self else return widest
   min(widest, tightest + 10 * miss.abs())
+}
+
+// A steady hand's throws have no timing.
+pub fn earned_by(timing: Timing?) -> Wobble {
+  claim result == if timing is some(swung) { swung.wobble() } else { 120 }
+
+  timing?.wobble() else steady_wobble
 }
 
 // What letting go would earn. Until the swing counts, that's shown as the widest.

@@ -1,0 +1,38 @@
+// The buttons, fingers and keys that begin a swing and end it.
+import browser
+import ./play
+import ./throwing { Throw }
+
+pub fn press(event: PointerEvent, aimed: Throw) {
+  // Button 0 is a mouse's main one, and also the touch of a finger or a pen.
+  claim if event.button != 0 { play.begin_swing never called }
+
+  if event.button == 0 {
+    play.begin_swing(aimed, :pointer(event.id), event.time_stamp)
+  }
+}
+
+pub fn press_key(event: KeyEvent, aimed: Throw) {
+  // A key that's repeating was pressed earlier, when it may have done something else.
+  claim if event.repeat { play.begin_swing never called }
+
+  if not is_pressing_key(event) { return }
+  event.prevent_default()
+  if not event.repeat { play.begin_swing(aimed, :key(event.code), event.time_stamp) }
+}
+
+fn is_pressing_key(event: KeyEvent) -> Bool { event.key is " " | "Enter" }
+
+// A held key can outlast its swing, and mustn't go on to press whatever has the focus by then.
+pub fn ignore_repeat(event: KeyEvent) {
+  if event.repeat and is_pressing_key(event) { event.prevent_default() }
+}
+
+pub fn lift(event: PointerEvent) { play.let_go(:pointer(event.id), event.time_stamp) }
+pub fn lift_key(event: KeyEvent) { play.let_go(:key(event.code), event.time_stamp) }
+
+// While another of its buttons is down, a mouse reports the main one's release as a move.
+pub fn slide(event: PointerEvent) {
+  mouse = browser.event_of(event.handle)?.as<MouseEvent>() else return
+  if mouse.button == 0 and mouse.buttons % 2 == 0 { lift(event) }
+}

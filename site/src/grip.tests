@@ -1,0 +1,204 @@
+import test_tabs { BrowserTab, css, wait }
+import ./helpers {
+  Grip, SteadyHands, canvas, come_down, hold, in_hole, on_grass, scores, status, swing_news,
+  tallies, untouched, visit_yard, wait_for_moment, wait_for_turn, wobbles,
+}
+import ./luck { Luck }
+import ./kept
+
+with test_tabs, Luck = SteadyHands {}
+
+test "a first visit swings, and the rival's wobble is its own" {
+  set_time_limit(120s)
+  tab = visit_yard()
+  expect tab.has_text(css("aside"), "Hold Throw to swing, and let go on the meter's mark, at 900")
+  expect swing_news(tab) == []
+  hold(tab, 900ms)
+  wait_for_turn(tab)
+  expect swing_news(tab) == ["On the mark · 8 cm"] and wobbles() == [80, 150]
+}
+
+test "a hold earns the same by any grip, at two frames a second" {
+  set_time_limit(120s)
+  grip = each(Grip.all)
+  tab = visit_yard()
+  for (time, line, wobble) in [
+    (200ms, "700 ms early · 30 cm", 300),
+    (840ms, "60 ms early · 14 cm", 140),
+    (909ms, "On the mark · 8 cm", 80),
+    (965ms, "60 ms late · 14 cm", 140),
+    (1120ms, "220 ms late · 30 cm", 300),
+  ] {
+    hold(tab, time, grip: grip)
+    expect swing_news(tab) == [line] and wobbles().last() == wobble
+    tab.click("New match")
+    tab.click("Dee")
+    expect swing_news(tab) == []
+  }
+
+  expect wobbles().size == 5
+}
+
+const advice = "Hold to swing, and let go on the mark"
+
+test "a short press throws nothing, and leaves the last swing's line" {
+  set_time_limit(120s)
+  grip = each(Grip.all)
+  tab = visit_yard()
+  hold(tab, 199ms, grip: grip)
+  wait(3s)
+  expect swing_news(tab) == [advice] and tallies(tab) == untouched and wobbles() == []
+
+  hold(tab, 840ms, grip: grip)
+  wait_for_turn(tab)
+  expect swing_news(tab) == ["60 ms early · 14 cm"]
+  hold(tab, 0ms, grip: grip)
+  expect swing_news(tab) == ["60 ms early · 14 cm", advice] and wobbles() == [140, 150]
+}
+
+test "a bag that's held too long goes by itself, and letting go doesn't then score the round" {
+  set_time_limit(300s)
+  grip = each(Grip.all)
+  tab = helpers.open_before_last_bag()
+  grip.press(tab)
+  wait(1499ms)
+  expect wobbles() == []
+  wait(1ms)
+  expect swing_news(tab) == ["Held too long · 30 cm"] and wobbles() == [300]
+  wait(8500ms)
+  grip.repeat(tab)
+  grip.release(tab)
+  wait(1s)
+  expect tab.is_visible("Score the round") and wobbles() == [300]
+  expect swing_news(tab) == ["Held too long · 30 cm"]
+}
+
+test "the aim, the arc and the face are fixed as the swing begins" {
+  tab = visit_yard()
+  Grip.space_on_board.press(tab)
+  wait(300ms)
+  tab.press("right")
+  tab.type("Arc", "50")
+  tab.click("Grippy side down")
+  wait(600ms)
+  Grip.space_on_board.release(tab)
+  expect Luck.release.calls.map(call => call.args.aimed) == [kept.fresh.last_aim]
+  expect wobbles() == [80]
+}
+
+test "sliding off the button doesn't end a swing, and nor does it scroll" {
+  tab = visit_yard()
+  tab.resize(390, 600)
+  grip = each(Grip.mouse, Grip.finger)
+  grip.press(tab)
+  top = tab.bounding_box(canvas()).y
+  wait(300ms)
+  if grip == :mouse {
+    tab.point_at("Throw", 40.0, -400.0)
+  } else {
+    tab.finger_move("Throw", 40.0, -400.0)
+  }
+
+  wait(600ms)
+  grip.release(tab)
+  expect wobbles() == [80] and tab.bounding_box(canvas()).y == top
+}
+
+test "other keys and fingers neither end a swing nor start another" {
+  set_time_limit(120s)
+  grip = each(Grip.all)
+  tab = visit_yard()
+  grip.press(tab)
+  wait(100ms)
+  for other in Grip.all {
+    is_same_key = [grip, other].all(it => it is :space | :space_on_board)
+    if other != grip and not is_same_key { hold(tab, 0ms, grip: other) }
+  }
+
+  wait(200ms)
+  tab.finger_down("Throw", 80.0, 20.0, finger: 2)
+  wait(300ms)
+  tab.finger_up(finger: 2)
+  tab.finger_down("Throw", 80.0, 20.0, finger: 2)
+  wait(300ms)
+  expect wobbles() == [] and swing_news(tab) == []
+  grip.release(tab)
+  wait_for_turn(tab)
+  tab.finger_up(finger: 2)
+  expect wobbles() == [80, 150] and swing_news(tab) == ["On the mark · 8 cm"]
+}
+
+test "a right click doesn't swing" {
+  tab = visit_yard()
+  tab.right_click("Throw")
+  wait(2s)
+  expect wobbles() == [] and swing_news(tab) == []
+}
+
+test "a press that began in the rival's turn never becomes a swing" {
+  set_time_limit(120s)
+  grip = each(Grip.all)
+  tab = visit_yard()
+  hold(tab, 900ms)
+  wait_for_moment(() => status(tab) == "Dee is thinking")
+  grip.press(tab)
+  wait_for_turn(tab)
+  grip.repeat(tab)
+  wait(1s)
+  grip.release(tab)
+  wait(2s)
+  expect wobbles() == [80, 150] and tallies(tab)[0] == "3 this round · 3 left"
+  expect swing_news(tab) == ["On the mark · 8 cm"]
+}
+
+test "a new match drops a swing" {
+  tab = visit_yard()
+  Grip.space.press(tab)
+  wait(500ms)
+  tab.click("New match")
+  tab.click("June")
+  wait(400ms)
+  Grip.space.release(tab)
+  wait(2s)
+  tab.reload()
+  expect wobbles() == [] and tallies(tab) == untouched and swing_news(tab) == []
+}
+
+test "a match is won by swinging, and no press that scores or starts a match swings" {
+  set_time_limit(300s)
+  tab = visit_yard()
+  for _ in 0..2 {
+    for _ in 0..4 {
+      come_down([in_hole, on_grass])
+      hold(tab, 900ms, grip: :space_on_board)
+      wait_for_turn(tab)
+    }
+
+    tab.key_down("space")
+    expect_no_swing(tab, :space_on_board)
+  }
+
+  for _ in 0..2 {
+    expect helpers.final_score(tab) == ["You won", "24 to 0"]
+    expect swing_news(tab) == ["On the mark · 8 cm"]
+    tab.reload()
+  }
+
+  tab.focus("Play again")
+  tab.key_down("enter")
+  expect_no_swing(tab, :enter)
+  expect helpers.final_score(tab) == [] and swing_news(tab) == [] and scores(tab) == ["0", "0"]
+  hold(tab, 840ms)
+  expect wobbles().last() == 140
+}
+
+fn expect_no_swing(tab: BrowserTab, held: Grip) {
+  thrown = wobbles().size
+  for _ in 0..3 {
+    wait(900ms)
+    held.repeat(tab)
+  }
+
+  held.release(tab)
+  expect wobbles().size == thrown and tallies(tab) == untouched
+}
