@@ -117,7 +117,9 @@ view Page() {
   // A swing is let go wherever the pointer or the focus has got to, so the whole page listens.
   <main
     class="yard dark"
+    on.mount={grip.watch_for_leaving()}
     on.pointerup={grip.lift(event)}
+    on.pointercancel={grip.cancel(event)}
     on.keyup={grip.lift_key(event)}
     on.keydown={grip.ignore_repeat(event)}
     on.contextmenu={if play.swinging is not none { event.prevent_default() }}

@@ -1,6 +1,7 @@
 // The buttons, fingers and keys that begin a swing and end it.
 import browser
 import ./play
+import ./swing { Holder }
 import ./throwing { Throw }
 
 pub fn press(event: PointerEvent, aimed: Throw) {
@@ -35,4 +36,14 @@ pub fn lift_key(event: KeyEvent) { play.let_go(:key(event.code), event.time_stam
 pub fn slide(event: PointerEvent) {
   mouse = browser.event_of(event.handle)?.as<MouseEvent>() else return
   if mouse.button == 0 and mouse.buttons % 2 == 0 { lift(event) }
+}
+
+pub fn cancel(event: PointerEvent) {
+  if play.swinging?.holder == Holder.pointer(event.id) { play.cut_off() }
+}
+
+// Once the page has lost the focus, it may never hear of the letting go.
+pub fn watch_for_leaving() {
+  window.on_blur(_ => play.cut_off())
+  window.on_pagehide(_ => play.leave())
 }

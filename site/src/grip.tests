@@ -1,9 +1,11 @@
+import json
 import test_tabs { BrowserTab, css, wait }
 import ./helpers {
   Grip, SteadyHands, canvas, come_down, hold, in_hole, on_grass, scores, status, swing_news,
   tallies, untouched, visit_yard, wait_for_moment, wait_for_turn, wobbles,
 }
 import ./luck { Luck }
+import ./throwing { Spot }
 import ./kept
 
 with test_tabs, Luck = SteadyHands {}
@@ -201,4 +203,99 @@ fn expect_no_swing(tab: BrowserTab, held: Grip) {
 
   held.release(tab)
   expect wobbles().size == thrown and tallies(tab) == untouched
+}
+
+type Cut = reload | crash | cancelled_touch | hiding
+
+// Cuts off a finger's swing, and gives the tab in which play goes on.
+fn Cut.happen(self, tab: BrowserTab) -> BrowserTab {
+  match self {
+    :reload => tab.reload()
+    :cancelled_touch => tab.cancel_touch()
+    :hiding => {
+      tab.hide()
+      tab.show()
+      tab.finger_up()
+    }
+    :crash => {
+      // The next page gets what was kept before this one knew that it was going.
+      before = tab.stored(:local, helpers.storage_key) else json.encode(kept.fresh)
+      tab.click("New match")
+      tab.click("Dee")
+      tab.close()
+      return helpers.open_kept(before)
+    }
+  }
+
+  tab
+}
+
+test "a swing that counts is thrown once, as it was aimed, however it's cut off" {
+  set_time_limit(300s)
+  (cut, time) = (each(Cut.all), each(200ms, 500ms, 900ms))
+  first = visit_yard()
+  first.press_in(canvas(), "right")
+  first.type("Arc", "47")
+  first.click("Grippy side down")
+  come_down([on_grass, on_grass])
+  Grip.finger.press(first)
+  wait(time)
+  tab = cut.happen(first)
+  expect swing_news(tab) == ["Interrupted · 30 cm"] and status(tab) == "Your bag is moving"
+  expect tab.value("Arc") == "47"
+
+  tab.reload()
+  wait_for_turn(tab)
+  expect swing_news(tab) == ["Interrupted · 30 cm"] and wobbles() == [300, 150]
+  expect tallies(tab) == List.filled(2, "0 this round · 3 left")
+  expect Luck.release.calls[0].args.aimed
+    == Throw { spot: Spot { across: 20, along: 420 }, arc: 47, face: :grippy }
+}
+
+test "a swing that's cut off before it counts is forgotten" {
+  set_time_limit(120s)
+  first = visit_yard()
+  Grip.finger.press(first)
+  wait(199ms)
+  tab = each(Cut.all).happen(first)
+  wait(2s)
+  expect wobbles() == [] and swing_news(tab) == [] and status(tab) == "You to throw"
+}
+
+test "a cancelled touch doesn't end a swing that a key holds" {
+  tab = visit_yard()
+  Grip.space.press(tab)
+  Grip.finger.press(tab)
+  wait(500ms)
+  tab.cancel_touch()
+  wait(400ms)
+  Grip.space.release(tab)
+  expect wobbles() == [80]
+}
+
+test "a line outlasts a reload in flight, and goes once the next swing counts" {
+  set_time_limit(120s)
+  tab = visit_yard()
+  come_down([in_hole, on_grass])
+  hold(tab, 840ms)
+  wait(500ms)
+  tab.reload()
+  hold(tab, 900ms)
+  wait_for_turn(tab)
+  expect swing_news(tab) == ["60 ms early · 14 cm"] and wobbles() == [140, 150]
+  expect tallies(tab) == ["3 this round · 3 left", "0 this round · 3 left"]
+  Grip.mouse.press(tab)
+  wait(200ms)
+  expect swing_news(tab) == []
+}
+
+test "two tabs swing at once, and each throws one bag by its own timing" {
+  (one, other) = (visit_yard(), visit_yard())
+  for tab in [one, other] { Grip.space.press(tab) }
+  wait(840ms)
+  Grip.space.release(one)
+  wait(60ms)
+  Grip.space.release(other)
+  expect wobbles() == [140, 80]
+  expect swing_news(one) == ["60 ms early · 14 cm"] and swing_news(other) == ["On the mark · 8 cm"]
 }

@@ -3,6 +3,7 @@ import json { Json }
 import ./bag { Bag }
 import ./contest { Match }
 import ./rival { Rival }
+import ./scoring { Side }
 import ./swing { Hand, Timing }
 import ./throwing { Spot, Throw }
 import ./toss
@@ -10,8 +11,9 @@ import ./toss
 // The bags are kept bead by bead, so that opening the page neither plays them out again nor
 // disturbs them. `last_aim` is what the player chose for their last throw, before its wobble.
 // `in_air` is a throw that has left the hand, wobble and all, and that `game` and `bags` don't have
-// yet. `last_timing` is how the player's last swing of this match ended. A match that was kept
-// before there were swings has no `hand`, and goes on with a steady one.
+// yet. `last_timing` is how the player's last swing of this match ended, and `mid_swing` is what's
+// aimed by one that counts and is still held. A match that was kept before there were swings has no
+// `hand`, and goes on with a steady one.
 pub data Kept {
   opponent: Rival,
   game: Match,
@@ -20,6 +22,7 @@ pub data Kept {
   in_air: Throw?,
   hand: Hand = :steady,
   last_timing: Timing? = none,
+  mid_swing: Throw? = none,
 }
 
 Kept is Json { is_saved = true }
@@ -58,6 +61,11 @@ fn Kept.is_possible(self) -> Bool {
     and @last_aim.spot.nearest_aim() == @last_aim.spot
     and (@in_air is not some(throw) or (@game.thrower() is not none and is_in_reach(throw.spot)))
     and (@hand == :swing or @last_timing is none)
+    and (@mid_swing is not some(aimed) or (@can_swing() and aimed.spot.nearest_aim() == aimed.spot))
+}
+
+fn Kept.can_swing(self) -> Bool {
+  @hand == :swing and @game.thrower() == Side.red and @in_air is none
 }
 
 // A bag that's thrown much further than this might never come down.

@@ -104,3 +104,22 @@ test "a throw at the very end of that reach comes down, and leaves a match that'
   throw = Throw { spot, arc: each(20, 60), face: :slick }
   expect Kept { ..fresh, in_air: throw }.is_possible() and after([throw]).is_possible()
 }
+
+test "a swing is read only in the player's turn, with a swinging hand and no bag in the air" {
+  swung = Kept { ..fresh, mid_swing: hanger, last_timing: :let_go(-6) }
+  expect read(json.encode(swung)) == swung
+  expect read(
+    json.encode(
+      each(
+        Kept { ..swung, hand: :steady, last_timing: none },
+        Kept { ..swung, hand: :steady, mid_swing: none },
+        Kept { ..swung, in_air: hanger },
+        Kept { ..swung, mid_swing: on_grass },
+        Kept { ..after([on_grass]), mid_swing: hanger },
+        Kept { ..after(List.filled(8, on_grass)), mid_swing: hanger },
+      )
+    )
+  ) is none
+
+  expect read(json.encode(swung).replace("-6", each("-71", "60"))) is none
+}

@@ -25,7 +25,7 @@ pub var opponent = @opened.opponent
 pub var hand = @opened.hand
 pub var game = @opened.game
 pub var bags = @opened.bags
-pub var last_aim = @opened.last_aim
+pub var last_aim = @opened.mid_swing else @opened.last_aim
 pub var last_timing = @opened.last_timing
 pub var thoughts: List<Thought> = []
 pub var chosen: Int? = none
@@ -35,6 +35,9 @@ pub var is_busy = @opened.in_air is not none
 pub var is_bag_moving = @opened.in_air is not none
 
 pub var swinging: Swing? = none
+
+// What that swing has aimed, once it counts.
+pub var mid_swing: Throw? = none
 
 // Whether the player's last press was too short to be a swing.
 pub var was_too_short = false
@@ -52,6 +55,7 @@ pub live can_throw = not @is_busy and @game.thrower() == player
 
 // Nothing else moves the match on while a swing is held.
 tested claim @swinging is none or (@can_throw and @hand == :swing)
+tested claim @mid_swing is none or @mid_swing == @swinging?.aimed
 
 // The wobble of the player's last throw, which is also the one that its ring and its line show.
 pub live last_wobble = swing.earned_by(@last_timing)
@@ -61,11 +65,13 @@ pub fn name_of(side: Side) -> Text {
 }
 
 task pick_up {
-  if @loaded is some(unfinished) {
-    carry_on(none, @opponent, in_air: unfinished.in_air)
-  } else {
+  if @loaded is none {
     start(@opponent, @hand)
     @is_stand_in = true
+  } else if @opened.mid_swing is some(aimed) {
+    throw_bag(aimed, :interrupted)
+  } else {
+    carry_on(none, @opponent, in_air: @opened.in_air)
   }
 }
 
@@ -78,6 +84,7 @@ fn keep(in_air: Throw? = none) {
     and saved.in_air == in_air
     and saved.hand == @hand
     and saved.last_timing == @last_timing
+    and saved.mid_swing == @mid_swing
 
   @is_stand_in = false
   kept.save(Kept {
@@ -88,6 +95,7 @@ fn keep(in_air: Throw? = none) {
     in_air,
     hand: @hand,
     last_timing: @last_timing,
+    mid_swing: @mid_swing,
   })
 }
 
@@ -96,6 +104,7 @@ pub fn start(against: Rival, hand: Hand) {
   @opponent = against
   @hand = hand
   @swinging = none
+  @mid_swing = none
   @was_too_short = false
   @last_timing = none
   @game = Match(contest.usual_goal)
@@ -120,8 +129,21 @@ pub fn begin_swing(aimed: Throw, holder: Holder, time: F64) {
 task time_swing {
   run while @swinging is some(held)
 
+  // A page may go without a word, so a swing is kept as soon as it counts.
+  await sleep(swing.counts_from - held.held_at(now()))
+  keep_swing(held)
   await sleep(swing.longest - held.held_at(now()))
   end_swing(:too_long)
+}
+
+// A busy page's timer may not have kept the swing yet. It's the next page that throws its bag.
+pub fn leave() {
+  if @swinging is some(held) and held.held_at(now()) >= swing.counts_from { keep_swing(held) }
+}
+
+fn keep_swing(held: Swing) {
+  @mid_swing = held.aimed
+  keep()
 }
 
 pub fn let_go(holder: Holder, time: F64) {
@@ -132,11 +154,23 @@ pub fn let_go(holder: Holder, time: F64) {
   end_swing(timing)
 }
 
+pub fn cut_off() {
+  held = @swinging else return
+  end_swing(swing.cut_off(held.held_at(now())))
+}
+
 // With no timing, the press was too short to count.
 fn end_swing(timing: Timing?) {
   held = @swinging else return
+  was_kept = @mid_swing is not none
   @swinging = none
-  if timing is not none { throw_bag(held.aimed, timing) }
+  @mid_swing = none
+  if timing is not none {
+    throw_bag(held.aimed, timing)
+  } else if was_kept {
+    // A busy page heard of the letting go too late.
+    keep()
+  }
 }
 
 fn throw_bag(aimed: Throw, timing: Timing?) {
