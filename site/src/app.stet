@@ -5,7 +5,8 @@ import ./grip
 import ./luck { Chance, Luck }
 import ./panels
 import ./picture/bags { SeenBag }
-import ./picture/scene { Guide, Scene }
+import ./picture/meter { Meter }
+import ./picture/scene { Guide, Ring, Scene }
 import ./play
 import ./swing
 import ./throwing { Arc, Spot, Throw }
@@ -30,8 +31,11 @@ var arc: Arc = play.last_aim.arc
 var face = play.last_aim.face
 var is_dragging = false
 
+// When the latest frame of a swing began.
+var frame_time = 0.0
+
 live aimed = Throw { spot: @spot, arc: @arc, face: @face }
-live shown = Scene { camera: camera.on_board, bags: seen_bags(), guides: guides() }
+live shown = Scene { camera: camera.on_board, bags: seen_bags(), guides: guides(), ring: bare_ring(), meter: swing_meter() }
 
 fn seen_bags() -> List<SeenBag> {
   var seen = List<SeenBag>()
@@ -43,8 +47,14 @@ fn seen_bags() -> List<SeenBag> {
 }
 
 fn guides() -> List<Guide> {
+  if play.swinging is some(held) {
+    wobble = swing.wobble_at(held.held_at(@frame_time))
+    return [Guide { throw: held.aimed, wobble, color: "#fff" }]
+  }
+
   if play.can_throw {
-    return [Guide { throw: @aimed, wobble: swing.steady_wobble, color: "#fff" }]
+    best = if play.hand == :swing { swing.tightest } else { swing.steady_wobble }
+    return [Guide { throw: @aimed, wobble: best, color: "#fff" }]
   }
 
   is_thinking =
@@ -52,6 +62,26 @@ fn guides() -> List<Guide> {
   if not is_thinking { return [] }
   thought = play.thoughts.get(play.chosen else (play.thoughts.size - 1)) else return []
   [Guide { throw: thought.plan.throw, wobble: play.opponent.wobble, color: "#9cc8ff" }]
+}
+
+// The widest ring before a swing, and the earned one after it.
+fn bare_ring() -> Ring? {
+  // While a swung bag moves, the ring is the one that it was thrown with.
+  claim if play.hand == :swing and play.is_busy and play.game.thrower() == play.player {
+    result == Ring { aim: play.last_aim.spot, wobble: play.last_wobble }
+  }
+
+  if play.hand != :swing or play.game.thrower() != play.player { return none }
+  if play.is_busy { return Ring { aim: play.last_aim.spot, wobble: play.last_wobble } }
+  if play.swinging is none { Ring { aim: @spot, wobble: swing.widest } } else { none }
+}
+
+fn swing_meter() -> Meter? {
+  if play.swinging is some(held) {
+    return Meter { aim: held.aimed.spot, held: held.held_at(@frame_time) }
+  }
+
+  if play.hand == :swing and play.can_throw { Meter { aim: @spot, held: 0s } } else { none }
 }
 
 fn aim_at(across: Int, along: Int) { @spot = Spot { across, along }.nearest_aim() }
@@ -109,7 +139,8 @@ fn keep_painted(canvas: HTMLCanvasElement) {
       painted_size = (width, height)
     }
 
-    _ = await Window.next_frame()
+    time = await Window.next_frame()
+    if play.swinging is not none { @frame_time = time }
   }
 }
 

@@ -35,8 +35,8 @@ pub fn Brush.stroke(self, points: [Vector], color: Str, pixels: F64) {
 
 // A circle on the board's plane, around a point in its coordinates. It ends where it starts.
 pub fn ring(center: Vector, radius: F64) -> List<Vector> {
-  List.filled_by(49, i => {
-    angle = tau * F64(i) / 48.0
+  List.filled_by(97, i => {
+    angle = tau * F64(i) / 96.0
     board.to_yard(center + Vector(angle.cos(), angle.sin(), 0.0) * radius)
   })
 }

@@ -1,5 +1,7 @@
 import test_tabs { BrowserTab, TestColor, css, wait }
-import ../helpers { SteadyHands, come_down, dropped_at, in_hole, on_grass, open_yard, take_turn }
+import ../helpers {
+  Grip, SteadyHands, come_down, dropped_at, in_hole, on_grass, open_yard, take_turn,
+}
 import ../luck { Luck }
 import ../throwing { Spot }
 import ../toss
@@ -89,7 +91,7 @@ fn has_ring(tab: BrowserTab, spot: Spot, radius: Int, color: TestColor) -> Bool 
 
 test "the rings show each side's aim, and are as wide as its wobble" {
   set_time_limit(120s)
-  (white, pale_blue) = (TestColor { r: 255, g: 255, b: 255 }, TestColor { r: 156, g: 200, b: 255 })
+  pale_blue = TestColor { r: 156, g: 200, b: 255 }
   tab = open_yard()
   tab.click("New match")
   tab.click("June")
@@ -198,4 +200,86 @@ test "the guide's arc never turns by as much as a degree at once" {
   })
 
   for i in 1..steps.size { expect steps[i].dot(steps[i - 1]) > (1.0).to_radians().cos() }
+}
+
+const white = TestColor { r: 255, g: 255, b: 255 }
+const opening_aim = Spot { across: 0, along: 420 }
+
+// Which of the rings that a swing can earn are drawn around the opening aim.
+fn rings_seen(tab: BrowserTab) -> List<Int> {
+  List.filled_by(23, i => 80 + 10 * i).filter(radius => has_ring(tab, opening_aim, radius, white))
+}
+
+fn open_swinging(frame_rate: Int) -> BrowserTab {
+  tab = helpers.visit_yard()
+  tab.set_frame_rate(frame_rate)
+  wait_for_paint()
+  tab
+}
+
+test "both rings show before a swing, and the earned one until the bag has landed" {
+  set_time_limit(300s)
+  (time, wobble) = each((200ms, 300), (840ms, 140), (909ms, 80), (965ms, 140), (1120ms, 300))
+  tab = open_swinging(2)
+  expect rings_seen(tab) == [80, 300]
+  come_down([on_grass])
+  helpers.hold(tab, time)
+
+  // Aiming the next throw doesn't move it, and nor does a reload.
+  tab.press_in(helpers.canvas(), "right")
+  for _ in 0..2 {
+    wait(500ms)
+    expect rings_seen(tab) == [wobble]
+    tab.reload()
+  }
+
+  wait(500ms)
+  while helpers.status(tab) == "Your bag is moving" {
+    expect has_ring(tab, opening_aim, wobble, white)
+    wait(500ms)
+  }
+
+  wait(500ms)
+  expect rings_seen(tab) == []
+}
+
+// The meter's color where it stands for this time, if it's 1,500 ms long.
+fn meter_color(tab: BrowserTab, time: Duration) -> TestColor {
+  size = tab.bounding_box(helpers.canvas())
+  lens = Lens(camera.on_board, size.width, size.height)
+  bar = meter.track(opening_aim, lens, size.width, size.height)
+  tab.color_at(helpers.canvas(), bar.start.x + bar.length * F64(time.ms()) / 1500.0, bar.start.y)
+}
+
+test "during a swing the meter fills, and the ring is what letting go would earn" {
+  set_time_limit(120s)
+  amber = TestColor { r: 242, g: 184, b: 75, a: 255 }
+  tab = open_swinging(10)
+  expect meter_color(tab, 20ms) != amber
+  Grip.space_on_board.press(tab)
+  tab.press("right")
+  var held = 0ms
+  for (time, wobble) in [(100ms, 300), (500ms, 300), (800ms, 180), (900ms, 80), (1100ms, 280)] {
+    wait(time - held)
+    held = time
+    expect rings_seen(tab) == [wobble]
+    expect meter_color(tab, time - 25ms) == amber and meter_color(tab, time + 25ms) != amber
+    expect meter_color(tab, 900ms) == TestColor { ..white, a: 255 }
+  }
+}
+
+test "a steady hand has one ring, and no meter" {
+  tab = open_yard()
+  wait_for_paint()
+  expect rings_seen(tab) == [120] and meter_color(tab, 900ms) != TestColor { ..white, a: 255 }
+}
+
+test "the meter is in the picture and near the aim, wherever that is" {
+  (width, height) = each((320.0, 240.0), (390.0, 392.0), (928.0, 800.0))
+  aim = Spot { across: each(-450, 0, 450), along: each(0, 420, 1220) }
+  lens = Lens(camera.on_board, width, height)
+  bar = meter.track(aim, lens, width, height)
+  expect 3.0 < bar.start.x < width - bar.length - 3.0 and 16.0 < bar.start.y < height - 16.0
+  (mark, center) = (bar.at(900ms), lens.pixel(board.to_yard(aim.local())))
+  expect (mark.x - center.x).hypot(mark.y - center.y) < height / 3.0
 }
