@@ -166,6 +166,7 @@ view Page() {
       <Controls/>
       <panels.RivalsHead/>
       <panels.NewMatch/>
+      <panels.Help/>
     </aside>
   </main>
 }
@@ -198,18 +199,9 @@ view Controls() {
       <button aria-pressed={@face == :grippy} on.click={@face = :grippy}>"Grippy side down"</button>
     </div>
     <NextMove/>
-    <small class="muted">
-      "Drag on the board to aim, or Tab to it for the arrow keys and Space. "
-      if play.hand == :swing {
-        "Hold Throw to swing, and let go on the meter's mark, at {swing.mark.ms()} ms. Your bag "
-        "lands in the ring: within {swing.tightest / 10} cm on the mark, and 1 cm more for each "
-        "10 ms early or late, up to {swing.widest / 10}. A swing that's held too long or cut off "
-        "is still thrown. For no timing, choose Steady hand under New match. "
-      } else {
-        "Your bag lands in the ring, within {swing.steady_wobble / 10} cm. "
-      }
-      "The hole is 3 and the board is 1, and only the difference scores."
-    </small>
+    if play.hand == :swing {
+      <small class="muted">"Hold Throw to swing, and let go on the meter's mark."</small>
+    }
   </section>
 }
 

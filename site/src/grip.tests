@@ -13,7 +13,9 @@ with test_tabs, Luck = SteadyHands {}
 test "a first visit swings, and the rival's wobble is its own" {
   set_time_limit(120s)
   tab = visit_yard()
-  expect tab.has_text(css("aside"), "Hold Throw to swing, and let go on the meter's mark, at 900")
+  expect tab.has_text(css("aside"), "Hold Throw to swing, and let go on the meter's mark.")
+  expect tab.has_text(css("aside"), "at 900 ms, earns 8 cm, and each 10 ms early or late adds 1")
+  expect tab.has_text(css("aside"), "held for 1,500 ms, the bag goes within 30 cm.")
   expect swing_news(tab) == []
   hold(tab, 900ms)
   wait_for_turn(tab)

@@ -118,3 +118,28 @@ pub view NewMatch() {
     </dialog.Dialog>
   }
 }
+
+pub view Help() {
+  <section class="stack">
+    <h2>"How to play"</h2>
+    <small class="muted">
+      "Drag on the board to aim, or Tab to it for the arrow keys and Space. "
+      "The hole is 3 and the board is 1, and only the difference scores. "
+      "Space on the board scores a round too."
+    </small>
+    if play.hand == :swing {
+      <small class="muted">
+        "Your bag lands in the ring. Letting go on the mark, at {swing.mark.ms()} ms, earns "
+        "{swing.tightest / 10} cm, and each 10 ms early or late adds 1, up to {swing.widest / 10}. "
+        "A swing counts from {swing.counts_from.ms()} ms. If it's then cut off, or held for "
+        "{swing.longest.ms().with_commas()} ms, the bag goes within {swing.widest / 10} cm. "
+        "To throw with one press, choose Steady hand under New match."
+      </small>
+    } else {
+      <small class="muted">
+        "Your bag lands in the ring, within {swing.steady_wobble / 10} cm. "
+        "To time your own throws, choose Swing under New match."
+      </small>
+    }
+  </section>
+}
