@@ -20,6 +20,10 @@ claim never uses contest.Match.record_throw except [play.fly]
 claim never uses play.pitch except [play.carry_on]
 claim never uses play.fly except [play.carry_on]
 
+// Nor can one make the player's throw or end a swing, except in these ways.
+claim never uses play.throw_bag except [play.end_swing, play.throw_steadily, play.pick_up]
+claim never uses play.end_swing except [play.let_go, play.cut_off, play.time_swing]
+
 // Nor can one keep anything but the whole match as it stands.
 claim never uses Storage.set except [play.keep]
 
@@ -35,7 +39,14 @@ var is_dragging = false
 var frame_time = 0.0
 
 live aimed = Throw { spot: @spot, arc: @arc, face: @face }
-live shown = Scene { camera: camera.on_board, bags: seen_bags(), guides: guides(), ring: bare_ring(), meter: swing_meter() }
+
+live shown = Scene {
+  camera: camera.on_board,
+  bags: seen_bags(),
+  guides: guides(),
+  ring: bare_ring(),
+  meter: swing_meter(),
+}
 
 fn seen_bags() -> List<SeenBag> {
   var seen = List<SeenBag>()
@@ -47,6 +58,11 @@ fn seen_bags() -> List<SeenBag> {
 }
 
 fn guides() -> List<Guide> {
+  // During a swing, the ring is what letting go would earn.
+  claim if play.swinging is some(held) and swing.let_go(held.held_at(@frame_time)) is some(timing) {
+    result.size == 1 and result[0].throw == held.aimed and result[0].wobble == timing.wobble()
+  }
+
   if play.swinging is some(held) {
     wobble = swing.wobble_at(held.held_at(@frame_time))
     return [Guide { throw: held.aimed, wobble, color: "#fff" }]
@@ -72,7 +88,10 @@ fn bare_ring() -> Ring? {
   }
 
   if play.hand != :swing or play.game.thrower() != play.player { return none }
-  if play.is_busy { return Ring { aim: play.last_aim.spot, wobble: play.last_wobble } }
+  if play.is_busy {
+    return Ring { aim: play.last_aim.spot, wobble: play.last_wobble }
+  }
+
   if play.swinging is none { Ring { aim: @spot, wobble: swing.widest } } else { none }
 }
 
@@ -242,6 +261,7 @@ view SwingButton() {
     on.pointerdown={grip.press(event, @aimed)}
     on.pointermove={grip.slide(event)}
     on.keydown={grip.press_key(event, @aimed)}
+    on.click={grip.click(event)}
     on.touchstart={event.prevent_default()}
     on.contextmenu={event.prevent_default()}
   >

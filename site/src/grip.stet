@@ -22,6 +22,13 @@ pub fn press_key(event: KeyEvent, aimed: Throw) {
   if not event.repeat { play.begin_swing(aimed, :key(event.code), event.time_stamp) }
 }
 
+// A screen reader or a voice can click with no press at all.
+pub fn click(event: PointerEvent) {
+  claim play.tell_to_hold.calls.size == if event.click_count == 0 { 1 } else { 0 }
+
+  if event.click_count == 0 { play.tell_to_hold() }
+}
+
 fn is_pressing_key(event: KeyEvent) -> Bool { event.key is " " | "Enter" }
 
 // A held key can outlast its swing, and mustn't go on to press whatever has the focus by then.
@@ -39,11 +46,11 @@ pub fn slide(event: PointerEvent) {
 }
 
 pub fn cancel(event: PointerEvent) {
-  if play.swinging?.holder == Holder.pointer(event.id) { play.cut_off() }
+  if play.swinging?.holder == Holder.pointer(event.id) { play.cut_off(event.time_stamp) }
 }
 
 // Once the page has lost the focus, it may never hear of the letting go.
 pub fn watch_for_leaving() {
-  window.on_blur(_ => play.cut_off())
+  window.on_blur(_ => play.cut_off(play.now()))
   window.on_pagehide(_ => play.leave())
 }

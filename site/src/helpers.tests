@@ -1,6 +1,6 @@
 // What the page tests share.
-import test_tabs { BrowserTab, becomes_true, css, open_blank_tab, open_tab, role, wait }
 import json
+import test_tabs { BrowserTab, becomes_true, css, open_blank_tab, open_tab, role, wait }
 import ./board
 import ./camera { Lens, Pixel }
 import ./kept { Kept }
@@ -83,7 +83,9 @@ pub fn Grip.repeat(self, tab: BrowserTab) {
   if self is not :mouse | :finger { tab.key_repeat(@key()) }
 }
 
-fn Grip.key(self) -> Str { if self == :enter { "enter" } else { "space" } }
+fn Grip.key(self) -> Str {
+  if self == :enter { "enter" } else { "space" }
+}
 
 pub fn hold(tab: BrowserTab, time: Duration, grip: Grip = :mouse) {
   grip.press(tab)

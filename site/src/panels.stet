@@ -52,6 +52,7 @@ pub view SwingNews() {
 
 pub view FinalScore() {
   winner = play.game.winner() else return
+
   <section class="final" class.blue={winner == :blue}>
     <h2>"{play.name_of(winner)} won"</h2>
     <p>"{play.game.score(winner)} to {play.game.score(winner.other())}"</p>

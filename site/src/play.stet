@@ -57,7 +57,7 @@ pub live can_throw = not @is_busy and @game.thrower() == player
 tested claim @swinging is none or (@can_throw and @hand == :swing)
 tested claim @mid_swing is none or @mid_swing == @swinging?.aimed
 
-// The wobble of the player's last throw, which is also the one that its ring and its line show.
+// The wobble of the player's last throw, which is also the one that its ring shows.
 pub live last_wobble = swing.earned_by(@last_timing)
 
 pub fn name_of(side: Side) -> Text {
@@ -103,8 +103,7 @@ pub fn start(against: Rival, hand: Hand) {
   carry_on.stop()
   @opponent = against
   @hand = hand
-  @swinging = none
-  @mid_swing = none
+  clear_swing()
   @was_too_short = false
   @last_timing = none
   @game = Match(contest.usual_goal)
@@ -115,19 +114,31 @@ pub fn start(against: Rival, hand: Hand) {
 }
 
 pub fn throw_steadily(aimed: Throw) {
+  claim if old @hand == :swing { throw_bag never called }
+
   if @hand == :steady { throw_bag(aimed, none) }
 }
 
-fn now() -> F64 { window.performance.now() }
+pub fn now() -> F64 { window.performance.now() }
 
 pub fn begin_swing(aimed: Throw, holder: Holder, time: F64) {
-  if @hand != :swing or not @can_throw or time < @turn_began or @swinging is not none { return }
+  // Only a press that began in the player's turn swings, and it never takes another's place.
+  claim if old @hand == :swing and old @can_throw and time >= old @turn_began {
+    identical(@swinging, some(old @swinging else Swing { aimed, holder, began: time }))
+  } else {
+    identical(@swinging, old @swinging)
+  }
+
+  is_in_turn = @can_throw and time >= @turn_began
+  if @hand != :swing or not is_in_turn or @swinging is not none { return }
   @swinging = Swing { aimed, holder, began: time }
   @was_too_short = false
 }
 
 task time_swing {
   run while @swinging is some(held)
+
+  claim before end_swing(timing) { timing is some(:too_long) and keep_swing(held) returned _ }
 
   // A page may go without a word, so a swing is kept as soon as it counts.
   await sleep(swing.counts_from - held.held_at(now()))
@@ -142,11 +153,19 @@ pub fn leave() {
 }
 
 fn keep_swing(held: Swing) {
+  claim last kept.save(saved) returned _ and saved.mid_swing == held.aimed
+
   @mid_swing = held.aimed
   keep()
 }
 
 pub fn let_go(holder: Holder, time: F64) {
+  // What began the swing ends it, with what its time earned, and nothing else does.
+  claim end_swing.calls.size == if (old @swinging)?.holder == holder { 1 } else { 0 }
+  claim before end_swing(timing) {
+    old @swinging is some(swung) and timing == swing.let_go(swung.held_at(time))
+  }
+
   held = @swinging else return
   if holder != held.holder { return }
   timing = swing.let_go(held.held_at(time))
@@ -154,30 +173,62 @@ pub fn let_go(holder: Holder, time: F64) {
   end_swing(timing)
 }
 
-pub fn cut_off() {
+pub fn tell_to_hold() {
+  if @can_throw and @swinging is none { @was_too_short = true }
+}
+
+pub fn cut_off(time: F64) {
+  claim end_swing.calls.size == if old @swinging is none { 0 } else { 1 }
+  claim before end_swing(timing) {
+    old @swinging is some(swung) and timing == swing.cut_off(swung.held_at(time))
+  }
+
   held = @swinging else return
-  end_swing(swing.cut_off(held.held_at(now())))
+  end_swing(swing.cut_off(held.held_at(time)))
 }
 
 // With no timing, the press was too short to count.
 fn end_swing(timing: Timing?) {
+  // A swing that counts throws one bag, as it was aimed.
+  claim throw_bag.calls.size == if old @swinging is not none and timing is not none { 1 } else { 0 }
+  claim before throw_bag(aimed, earned) { (old @swinging)?.aimed == aimed and earned == timing }
+
   held = @swinging else return
+  if timing is not none { return throw_bag(held.aimed, timing) }
+
+  // A busy page may hear of the letting go only after it has kept the swing.
   was_kept = @mid_swing is not none
+  clear_swing()
+  if was_kept { keep() }
+}
+
+fn clear_swing() {
   @swinging = none
   @mid_swing = none
-  if timing is not none {
-    throw_bag(held.aimed, timing)
-  } else if was_kept {
-    // A busy page heard of the letting go too late.
-    keep()
-  }
 }
 
 fn throw_bag(aimed: Throw, timing: Timing?) {
+  claim carry_on.calls.size == if old @can_throw { 1 } else { 0 }
+  claim before carry_on(thrown, _, in_air, timed) {
+    thrown == aimed
+      and in_air is none
+      and timed == timing
+      and last note_throw(aimed, timing) returned _
+  }
+
   if not @can_throw { return }
+  note_throw(aimed, timing)
+  carry_on(aimed, @opponent, timing: timing)
+}
+
+fn note_throw(aimed: Throw, timing: Timing?) {
+  // It's what the ring and the line show, and its swing is over.
+  claim @last_aim == aimed and @last_timing == timing and @last_wobble == swing.earned_by(timing)
+  claim @swinging is none and @mid_swing is none
+
+  clear_swing()
   @last_aim = aimed
   @last_timing = timing
-  carry_on(aimed, @opponent)
 }
 
 pub fn score_round() {
@@ -194,9 +245,9 @@ fn clear_board() {
   @chosen = none
 }
 
-// Makes the player's throw, if there is one, or finishes one that a reload caught in the air. Then
-// it makes the rival's, if that's next.
-action carry_on(aimed: Throw?, against: Rival, in_air: Throw? = none) {
+// Makes the player's throw with the wobble that its timing earned, if there is one, or finishes one
+// that a reload caught in the air. Then it makes the rival's, if that's next.
+action carry_on(aimed: Throw?, against: Rival, in_air: Throw? = none, timing: Timing? = none) {
   restart if running
 
   // Each side throws what it chose, with the wobble that's stated for it.
@@ -204,7 +255,7 @@ action carry_on(aimed: Throw?, against: Rival, in_air: Throw? = none) {
     if think called {
       wobble == against.wobble and last think(against) returned reply and throw == reply
     } else {
-      wobble == old @last_wobble and throw == aimed
+      wobble == swing.earned_by(timing) and throw == aimed
     }
   }
 
@@ -220,10 +271,9 @@ action carry_on(aimed: Throw?, against: Rival, in_air: Throw? = none) {
 
   claim before Luck.release(_, _) { in_air is none or fly returned _ }
 
-  earned = @last_wobble
   @is_busy = true
   if in_air is some(throw) { await fly(throw, @bags) }
-  if aimed is some(throw) { await pitch(throw, earned) }
+  if aimed is some(throw) { await pitch(throw, swing.earned_by(timing)) }
   if @game.thrower() == player.other() {
     reply = await think(against)
     await pitch(reply, against.wobble)
