@@ -22,9 +22,8 @@ pub type Holder = pointer(id: Int) | key(code: Text)
 // A press that's being held. Its times are in milliseconds, on the clock of events and frames.
 pub data Swing { aimed: Throw, holder: Holder, began: F64 }
 
-pub fn Swing.held_at(self, time: F64) -> Duration {
-  (1000.0 * (time - @began)).round().to_int_clamped() * 1us
-}
+// Browsers blur their clocks by up to a millisecond, so anything finer would only be noise.
+pub fn Swing.held_at(self, time: F64) -> Duration { (time - @began).round().to_int_clamped() * 1ms }
 
 // How far from the mark a swing was let go, in whole tens of milliseconds. Early is negative.
 pub type Miss = Int where -70 <= it < 60

@@ -1,3 +1,5 @@
+import ./helpers
+
 fn line_after(held: Duration) -> Text { let_go(held)?.line() else "nothing" }
 
 test line_after {
@@ -28,4 +30,9 @@ test line_after_cut {
   900ms  => "Interrupted · 30 cm"
   1499ms => "Interrupted · 30 cm"
   1500ms => "Held too long · 30 cm"
+}
+
+test "a hold is timed to the nearest millisecond" {
+  held = Swing { aimed: helpers.in_hole, holder: :pointer(1), began: 5000.7 }
+  expect held.held_at(each(5840.3, 5840.7, 5841.1)) == 840ms
 }
