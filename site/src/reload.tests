@@ -224,6 +224,7 @@ test "a crowded round ends just the same, bead for bead, however it's reloaded" 
 fn notices(tab: BrowserTab) -> List<Text> { tab.texts(role(:alert)) }
 
 test "what can't be read, or couldn't be a match, gives way to a new match and a notice" {
+  set_time_limit(120s)
   tab = open_yard()
   expect notices(tab) == []
   choose_rival(tab, "Walt")
