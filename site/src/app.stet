@@ -218,7 +218,7 @@ view Controls() {
       <button aria-pressed={@face == :grippy} on.click={@face = :grippy}>"Grippy side down"</button>
     </div>
     <NextMove/>
-    if play.hand == :swing {
+    if play.hand == :swing and play.game.thrower() is not none {
       <small class="muted">"Hold Throw to swing, and let go on the meter's mark."</small>
     }
   </section>

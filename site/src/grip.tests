@@ -178,13 +178,14 @@ test "a match is won by swinging, and no press that scores or starts a match swi
       wait_for_turn(tab)
     }
 
+    expect tab.is_visible("Score the round") and not helpers.says_to_hold(tab)
     tab.key_down("space")
     expect_no_swing(tab, :space_on_board)
   }
 
   for _ in 0..2 {
     expect helpers.final_score(tab) == ["You won", "24 to 0"]
-    expect swing_news(tab) == ["On the mark · 8 cm"]
+    expect swing_news(tab) == ["On the mark · 8 cm"] and not helpers.says_to_hold(tab)
     tab.reload()
   }
 
@@ -192,6 +193,7 @@ test "a match is won by swinging, and no press that scores or starts a match swi
   tab.key_down("enter")
   expect_no_swing(tab, :enter)
   expect helpers.final_score(tab) == [] and swing_news(tab) == [] and scores(tab) == ["0", "0"]
+  expect helpers.says_to_hold(tab)
   hold(tab, 840ms)
   expect wobbles().last() == 140
 }

@@ -96,6 +96,9 @@ pub fn hold(tab: BrowserTab, time: Duration, grip: Grip = :mouse) {
 // The line on the last swing, and then any advice to hold.
 pub fn swing_news(tab: BrowserTab) -> List<Text> { tab.texts(css(".swing-news p")) }
 
+// Whether the panel says how to use Throw for a swing.
+pub fn says_to_hold(tab: BrowserTab) -> Bool { tab.has_text(css("aside"), "Hold Throw to swing") }
+
 // A wobble shows who threw each bag.
 pub fn wobbles() -> List<Int> { Luck.release.calls.map(call => Int(call.args.wobble)) }
 
