@@ -31,8 +31,13 @@ pub var thoughts: List<Thought> = []
 pub var chosen: Int? = none
 pub var is_busy = @opened.in_air is not none
 
-// Whether a bag has left the hand of the side whose turn it is, and hasn't been counted yet.
-pub var is_bag_moving = @opened.in_air is not none
+// A throw that has left the hand of the side whose turn it is, and hasn't been counted yet.
+var in_air = @opened.in_air
+
+// The bags as they lay before that throw. The ones that are shown move with it.
+var bags_before = @opened.bags
+
+pub live is_bag_moving = @in_air is not none
 
 pub var swinging: Swing? = none
 
@@ -75,13 +80,13 @@ task pick_up {
   }
 }
 
-fn keep(in_air: Throw? = none) {
+fn keep() {
   claim last kept.save(saved) returned _
     and saved.opponent == @opponent
     and saved.game == @game
-    and identical(saved.bags, @bags)
+    and identical(saved.bags, if @in_air is none { @bags } else { @bags_before })
     and saved.last_aim == @last_aim
-    and saved.in_air == in_air
+    and saved.in_air == @in_air
     and saved.hand == @hand
     and saved.last_timing == @last_timing
     and saved.mid_swing == @mid_swing
@@ -90,9 +95,9 @@ fn keep(in_air: Throw? = none) {
   kept.save(Kept {
     opponent: @opponent,
     game: @game,
-    bags: @bags,
+    bags: if @in_air is none { @bags } else { @bags_before },
     last_aim: @last_aim,
-    in_air,
+    in_air: @in_air,
     hand: @hand,
     last_timing: @last_timing,
     mid_swing: @mid_swing,
@@ -108,7 +113,7 @@ pub fn start(against: Rival, hand: Hand) {
   @last_timing = none
   @game = Match(contest.usual_goal)
   @is_busy = false
-  @is_bag_moving = false
+  @in_air = none
   clear_board()
   keep()
 }
@@ -315,11 +320,15 @@ fn pitch(aimed: Throw, wobble: Wobble) {
   claim before Toss.new(among, _) { identical(among, old @bags) }
 
   // It's kept before any of it is shown, so nobody can see how it goes and then take it back.
-  claim before fly(flown, _) { last keep(in_air) returned _ and in_air == flown }
+  claim before fly(flown, among) {
+    last kept.save(saved) returned _ and saved.in_air == flown and identical(saved.bags, among)
+  }
 
   lying = @bags
   throw = Luck.release(aimed, wobble)
-  keep(in_air: throw)
+  @in_air = throw
+  @bags_before = lying
+  keep()
   await fly(throw, lying)
 }
 
@@ -337,10 +346,9 @@ fn fly(throw: Throw, take lying: List<Bag>) {
 
   // It stops being kept as in the air just when it's kept as counted, so it's counted once.
   claim Match.record_throw.calls.size == 1
-  claim before keep(in_air) { Match.record_throw returned _ and in_air is none }
+  claim before kept.save(saved) { Match.record_throw returned _ and saved.in_air is none }
   claim last kept.save(saved) returned _ and saved.game == @game and identical(saved.bags, @bags)
 
-  @is_bag_moving = true
   path = Flight(throw)
   var landing = Toss(lying, throw), seconds = 0.0
   var last_frame = await Window.next_frame()
@@ -359,6 +367,6 @@ fn fly(throw: Throw, take lying: List<Bag>) {
   }
 
   @game.record_throw(landing.bags.map(thrown => thrown.lie))
-  @is_bag_moving = false
+  @in_air = none
   keep()
 }
