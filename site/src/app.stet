@@ -8,7 +8,7 @@ import ./picture/bags { SeenBag }
 import ./picture/meter { Meter }
 import ./picture/scene { Guide, Ring, Scene }
 import ./play
-import ./swing
+import ./swing { Hand }
 import ./throwing { Arc, Spot, Throw }
 import ./contest
 
@@ -82,17 +82,19 @@ fn guides() -> List<Guide> {
 
 // The widest ring before a swing, and the earned one after it.
 fn bare_ring() -> Ring? {
-  // While a swung bag moves, the ring is the one that it was thrown with.
-  claim if play.hand == :swing and play.is_busy and play.game.thrower() == play.player {
+  // While a swung bag moves, the ring is the one that it was thrown with, whatever the hand is now.
+  claim if play.last_timing is not none and play.is_busy and play.game.thrower() == play.player {
     result == Ring { aim: play.last_aim.spot, wobble: play.last_wobble }
   }
 
-  if play.hand != :swing or play.game.thrower() != play.player { return none }
+  if play.game.thrower() != play.player { return none }
   if play.is_busy {
+    if play.last_timing is none { return none }
     return Ring { aim: play.last_aim.spot, wobble: play.last_wobble }
   }
 
-  if play.swinging is none { Ring { aim: @spot, wobble: swing.widest } } else { none }
+  if play.hand != :swing or play.swinging is not none { return none }
+  Ring { aim: @spot, wobble: swing.widest }
 }
 
 fn swing_meter() -> Meter? {
@@ -218,10 +220,21 @@ view Controls() {
       <button aria-pressed={@face == :grippy} on.click={@face = :grippy}>"Grippy side down"</button>
     </div>
     <NextMove/>
+    <HandSwitch/>
     if play.hand == :swing and play.game.thrower() is not none {
       <small class="muted">"Hold Throw to swing, and let go on the meter's mark."</small>
     }
   </section>
+}
+
+view HandSwitch() {
+  <div class="segmented hands" role="group" aria-label="Your hand">
+    for hand in Hand.all {
+      <button aria-pressed={play.hand == hand} on.click={play.change_hand(hand)}>
+        {hand.label}
+      </button>
+    }
+  </div>
 }
 
 // When one of these buttons gives way to the next, its focus falls to the box, which hands it on.

@@ -128,7 +128,7 @@ test "the bag is thrown with the chosen arc and face" with test_tabs, Luck = Ste
   tab.click("Grippy side down")
   tab.click(button)
   tab.type("Arc", "{degrees}")
-  expect tab.texts(css("[aria-pressed=true]")) == [button]
+  expect tab.texts(css("[aria-pressed=true]")) == [button, "Steady hand"]
   expect tab.has_text(css("label"), "Arc: {degrees}°")
   tab.click("Throw")
   expect first_aim().arc == degrees and first_aim().face == landed_on

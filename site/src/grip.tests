@@ -1,7 +1,7 @@
 import json
 import test_tabs { BrowserTab, css, wait }
 import ./helpers {
-  Grip, SteadyHands, canvas, come_down, hold, in_hole, on_grass, scores, status, swing_news,
+  Grip, SteadyHands, advice, canvas, come_down, hold, in_hole, on_grass, scores, status, swing_news,
   tallies, untouched, visit_yard, wait_for_moment, wait_for_turn, wobbles,
 }
 import ./luck { Luck }
@@ -42,8 +42,6 @@ test "a hold earns the same by any grip, at two frames a second" {
 
   expect wobbles().size == 5
 }
-
-const advice = "Hold to swing, and let go on the mark"
 
 test "a short press throws nothing, and leaves the last swing's line" {
   set_time_limit(120s)

@@ -93,6 +93,8 @@ pub fn hold(tab: BrowserTab, time: Duration, grip: Grip = :mouse) {
   grip.release(tab)
 }
 
+pub const advice = "Hold to swing, and let go on the mark"
+
 // The line on the last swing, and then any advice to hold.
 pub fn swing_news(tab: BrowserTab) -> List<Text> { tab.texts(css(".swing-news p")) }
 
@@ -166,6 +168,9 @@ pub fn open_before_last_bag() -> BrowserTab {
 
   open_kept(json.encode(match_so_far))
 }
+
+// The page wrote this before it had swings. Each side has a bag on the board.
+pub const before_swings: Str = embed "kept_before_swings.json"
 
 pub fn open_kept(text: Str) -> BrowserTab {
   tab = open_blank_tab()

@@ -11,9 +11,9 @@ import ./toss
 // The bags are kept bead by bead, so that opening the page neither plays them out again nor
 // disturbs them. `last_aim` is what the player chose for their last throw, before its wobble.
 // `in_air` is a throw that has left the hand, wobble and all, and that `game` and `bags` don't have
-// yet. `last_timing` is how the player's last swing of this match ended, and `mid_swing` is what's
-// aimed by one that counts and is still held. A match that was kept before there were swings has no
-// `hand`, and goes on with a steady one.
+// yet. `last_timing` is how the player's last throw of this match was timed, if it was swung, and
+// `mid_swing` is what's aimed by a swing that counts and is still held. `hand` is for the next
+// press. A match that was kept before there were swings has none, and goes on with a steady one.
 pub data Kept {
   opponent: Rival,
   game: Match,
@@ -60,7 +60,6 @@ fn Kept.is_possible(self) -> Bool {
     and @bags.all(toss.could_be_left)
     and @last_aim.spot.nearest_aim() == @last_aim.spot
     and (@in_air is not some(throw) or (@game.thrower() is not none and is_in_reach(throw.spot)))
-    and (@hand == :swing or @last_timing is none)
     and (@mid_swing is not some(aimed) or (@can_swing() and aimed.spot.nearest_aim() == aimed.spot))
 }
 

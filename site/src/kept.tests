@@ -112,7 +112,6 @@ test "a swing is read only in the player's turn, with a swinging hand and no bag
     json.encode(
       each(
         Kept { ..swung, hand: :steady, last_timing: none },
-        Kept { ..swung, hand: :steady, mid_swing: none },
         Kept { ..swung, in_air: hanger },
         Kept { ..swung, mid_swing: on_grass },
         Kept { ..after([on_grass]), mid_swing: hanger },
@@ -122,4 +121,9 @@ test "a swing is read only in the player's turn, with a swinging hand and no bag
   ) is none
 
   expect read(json.encode(swung).replace("-6", each("-71", "60"))) is none
+}
+
+test "the last swing's timing is read with either hand" {
+  kept = Kept { ..fresh, hand: each(Hand.all), last_timing: :let_go(-6) }
+  expect read(json.encode(kept)) == kept
 }

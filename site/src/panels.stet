@@ -134,12 +134,12 @@ pub view Help() {
         "{swing.tightest / 10} cm, and each 10 ms early or late adds 1, up to {swing.widest / 10}. "
         "A swing counts from {swing.counts_from.ms()} ms. If it's then cut off, or held for "
         "{swing.longest.ms().with_commas()} ms, the bag goes within {swing.widest / 10} cm. "
-        "To throw with one press, choose Steady hand under New match."
+        "To throw with one press, choose Steady hand on the switch, at any time."
       </small>
     } else {
       <small class="muted">
         "Your bag lands in the ring, within {swing.steady_wobble / 10} cm. "
-        "To time your own throws, choose Swing under New match."
+        "To time your own throws, choose Swing on the switch, at any time."
       </small>
     }
   </section>

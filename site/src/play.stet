@@ -80,7 +80,7 @@ task pick_up {
   }
 }
 
-fn keep() {
+fn keep(is_move: Bool = true) {
   claim last kept.save(saved) returned _
     and saved.opponent == @opponent
     and saved.game == @game
@@ -91,7 +91,7 @@ fn keep() {
     and saved.last_timing == @last_timing
     and saved.mid_swing == @mid_swing
 
-  @is_stand_in = false
+  if is_move { @is_stand_in = false }
   kept.save(Kept {
     opponent: @opponent,
     game: @game,
@@ -116,6 +116,14 @@ pub fn start(against: Rival, hand: Hand) {
   @in_air = none
   clear_board()
   keep()
+}
+
+// This is for the next press. Whatever is under way goes on as it was.
+pub fn change_hand(hand: Hand) {
+  if hand == @hand { return }
+  @hand = hand
+  @was_too_short = false
+  keep(is_move: false)
 }
 
 pub fn throw_steadily(aimed: Throw) {

@@ -1,9 +1,9 @@
 // What a reload leaves of a match.
 import test_tabs { BrowserTab, TestColor, css, role, wait }
 import ./helpers {
-  SteadyHands, all_in, all_out, canvas, come_down, dropped_at, in_hole, on_grass, open_yard,
-  play_round, scores, status, take_turn, tallies, untouched, wait_for_moment, wait_for_turn,
-  wobbles,
+  SteadyHands, all_in, all_out, before_swings, canvas, come_down, dropped_at, in_hole, on_grass,
+  open_yard, play_round, scores, status, take_turn, tallies, untouched, wait_for_moment,
+  wait_for_turn, wobbles,
 }
 import ./flight { Flight }
 import ./luck { Luck }
@@ -50,7 +50,8 @@ test "the aim, the arc and the face are as they were last thrown" {
   tab.click("Slick side down")
   choose_rival(tab, "Walt")
   tab.reload()
-  expect tab.value("Arc") == "47" and tab.texts(css("[aria-pressed=true]")) == ["Grippy side down"]
+  expect tab.value("Arc") == "47"
+  expect tab.texts(css("[aria-pressed=true]")) == ["Grippy side down", "Steady hand"]
   tab.click("Throw")
   expect Luck.release.calls[2].args.aimed
     == Throw { spot: Spot { across: 20, along: 460 }, arc: 47, face: :grippy }
@@ -307,7 +308,7 @@ test "Steady hand is chosen for a match, and lasts through a reload and Play aga
   expect helpers.swing_news(tab) == []
 }
 
-test "the hand changes only with a new match" {
+test "the hand that's chosen under New match is used only if a match starts" {
   tab = open_yard()
   tab.click("New match")
   tab.click("Swing")
@@ -321,9 +322,6 @@ test "the hand changes only with a new match" {
   helpers.hold(tab, 900ms)
   expect wobbles() == [120, 80]
 }
-
-// The page wrote this before it had swings. Each side has a bag on the board.
-const before_swings: Str = embed "kept_before_swings.json"
 
 test "a match that was kept before there were swings goes on where it was, with Steady hand" {
   tab = helpers.open_kept(before_swings)

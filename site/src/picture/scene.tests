@@ -274,6 +274,33 @@ test "a steady hand has one ring, and no meter" {
   expect rings_seen(tab) == [120] and meter_color(tab, 900ms) != TestColor { ..white, a: 255 }
 }
 
+test "the rings and the meter follow the switch" {
+  set_time_limit(120s)
+  tab = open_swinging(2)
+  for hand in ["Steady hand", "Swing"] {
+    tab.click(hand)
+    wait_for_paint()
+    expect rings_seen(tab) == if hand == "Swing" { [80, 300] } else { [120] }
+    expect (meter_color(tab, 900ms) == TestColor { ..white, a: 255 }) == (hand == "Swing")
+  }
+}
+
+test "a moving bag has a ring just if it was swung, whatever the switch says by then" {
+  set_time_limit(120s)
+  was_swung = each(true, false)
+  tab = open_swinging(2)
+  if not was_swung { tab.click("Steady hand") }
+  come_down([on_grass])
+  helpers.hold(tab, 840ms)
+  tab.click(if was_swung { "Steady hand" } else { "Swing" })
+  for _ in 0..2 {
+    wait(500ms)
+    expect helpers.status(tab) == "Your bag is moving"
+    expect rings_seen(tab) == if was_swung { [140] } else { [] }
+    tab.reload()
+  }
+}
+
 test "the meter is in the picture and near the aim, wherever that is" {
   (width, height) = each((320.0, 240.0), (390.0, 392.0), (928.0, 800.0))
   aim = Spot { across: each(-450, 0, 450), along: each(0, 420, 1220) }

@@ -1,0 +1,153 @@
+// Changing hands in the middle of a match.
+import test_tabs { BrowserTab, css, role, wait }
+import ./helpers {
+  SteadyHands, advice, all_in, all_out, come_down, dropped_at, hold, in_hole, on_grass, open_yard,
+  play_round, says_to_hold, scores, status, swing_news, take_turn, tallies, visit_yard,
+  wait_for_moment, wait_for_turn, wobbles,
+}
+import ./luck { Luck }
+
+with test_tabs, Luck = SteadyHands {}
+
+fn marked(tab: BrowserTab) -> Text { tab.texts(css(".hands [aria-pressed=true]")).join("|") }
+
+fn kept_text(tab: BrowserTab) -> Text {
+  tab.stored(:local, helpers.storage_key) else panic("nothing is kept")
+}
+
+test "a first visit marks Swing, and with Steady hand one click throws" {
+  set_time_limit(120s)
+  tab = visit_yard()
+  expect marked(tab) == "Swing" and tab.has_text(css("aside"), "choose Steady hand on the switch")
+  tab.click("Steady hand")
+  expect marked(tab) == "Steady hand" and not says_to_hold(tab)
+  expect tab.has_text(css("aside"), "within 12 cm. To time your own throws, choose Swing on the")
+  take_turn(tab)
+  expect wobbles() == [120, 150]
+}
+
+test "a match from before there were swings changes hands where it stands" {
+  set_time_limit(120s)
+  tab = helpers.open_kept(helpers.before_swings)
+  expect marked(tab) == "Steady hand"
+  tab.click("Swing")
+  expect scores(tab) == ["7", "5"] and tallies(tab) == List.filled(2, "1 this round · 3 left")
+  expect kept_text(tab).starts_with(helpers.before_swings.cut_text(`,"last_aim"`).0)
+  expect status(tab) == "You to throw"
+
+  hold(tab, 100ms)
+  tab.click("Swing")
+  expect swing_news(tab) == [advice] and wobbles() == []
+  for hand in ["Steady hand", "Swing"] {
+    tab.click(hand)
+    expect swing_news(tab) == []
+  }
+
+  hold(tab, 840ms)
+  expect swing_news(tab) == ["60 ms early · 14 cm"] and wobbles() == [140]
+}
+
+test "the rival throws one bag, with its own wobble, if hands change while it thinks" {
+  set_time_limit(120s)
+  tab = open_yard()
+  tab.click("Throw")
+  wait_for_moment(() => status(tab) == "Dee is thinking")
+  tab.click("Swing")
+  expect marked(tab) == "Swing" and status(tab) == "Dee is thinking"
+  wait_for_turn(tab)
+  expect wobbles() == [120, 150]
+  hold(tab, 900ms)
+  expect swing_news(tab) == ["On the mark · 8 cm"] and wobbles() == [120, 150, 80]
+}
+
+test "the choice lasts through a reload and Play again, and New match starts at it" {
+  set_time_limit(300s)
+  tab = visit_yard()
+  tab.click("New match")
+  tab.click("Walt")
+  tab.click("Steady hand")
+  tab.reload()
+  expect marked(tab) == "Steady hand"
+  tab.click("New match")
+  expect tab.texts(css("dialog [aria-pressed=true]")) == ["Steady hand"]
+  tab.click("Keep playing")
+  for _ in 0..2 {
+    play_round(tab, all_in, all_out)
+    tab.click("Score the round")
+  }
+
+  tab.click("Swing")
+  expect helpers.final_score(tab) == ["You won", "24 to 0"] and not says_to_hold(tab)
+  tab.click("Play again")
+  expect marked(tab) == "Swing" and tab.texts(css(".score span")) == ["You", "Walt"]
+  hold(tab, 900ms)
+  expect wobbles().last() == 80
+}
+
+test "a round still waits to be scored after a change of hands" {
+  set_time_limit(120s)
+  tab = open_yard()
+  play_round(tab, all_in, all_out)
+  tab.click("Swing")
+  wait(2s)
+  expect tab.is_visible("Score the round") and scores(tab) == ["0", "0"] and not says_to_hold(tab)
+  tab.click("Score the round")
+  expect scores(tab) == ["12", "0"] and tab.is_visible("Throw") and says_to_hold(tab)
+}
+
+test "a change of hands keeps nothing else differently, at any moment of either side's throw" {
+  set_time_limit(120s)
+  tab = visit_yard()
+  come_down([dropped_at(0, 820), dropped_at(10, 760)])
+  hold(tab, 840ms)
+  var seen = Set<Text>()
+  while status(tab) != "You to throw" {
+    before = (kept_text(tab), status(tab), tallies(tab), swing_news(tab))
+    tab.click("Steady hand")
+    expect kept_text(tab) == before.0.replace(`"hand":"swing"`, `"hand":"steady"`)
+    tab.click("Swing")
+    expect (kept_text(tab), status(tab), tallies(tab), swing_news(tab)) == before
+    seen.add(status(tab))
+    wait(500ms)
+  }
+
+  expect seen.size == 3 and wobbles() == [140, 150]
+}
+
+test "a change of hands and a reload give neither side's moving bag a second try" {
+  set_time_limit(120s)
+  tab = visit_yard()
+  come_down([in_hole, on_grass])
+  hold(tab, 840ms)
+  for (moving, hand) in [("Your bag is moving", "Steady hand"), ("Dee's bag is moving", "Swing")] {
+    wait_for_moment(() => status(tab) == moving)
+    wait(1s)
+    tab.click(hand)
+    tab.reload()
+    expect status(tab) == moving and marked(tab) == hand
+    expect swing_news(tab) == ["60 ms early · 14 cm"]
+  }
+
+  wait_for_turn(tab)
+  expect tallies(tab) == ["3 this round · 3 left", "0 this round · 3 left"]
+  expect wobbles() == [140, 150]
+}
+
+test "a change of hands leaves the notice of an unreadable match" {
+  tab = helpers.open_kept("oops")
+  tab.click("Steady hand")
+  expect tab.count(role(:alert)) == 1
+  tab.click("Throw")
+  expect tab.count(role(:alert)) == 0
+}
+
+test "each tab has its own hand, and the one that changed it last is kept whole" {
+  set_time_limit(120s)
+  (one, other) = (visit_yard(), visit_yard())
+  one.click("New match")
+  one.click("June")
+  other.click("Steady hand")
+  expect marked(one) == "Swing"
+  one.reload()
+  expect marked(one) == "Steady hand" and one.texts(css(".score span")) == ["You", "Dee"]
+}
