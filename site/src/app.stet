@@ -227,10 +227,15 @@ view Controls() {
   </section>
 }
 
+// A browser makes no click of a second finger, so during a swing the touch itself chooses.
 view HandSwitch() {
   <div class="segmented hands" role="group" aria-label="Your hand">
     for hand in Hand.all {
-      <button aria-pressed={play.hand == hand} on.click={play.change_hand(hand)}>
+      <button
+        aria-pressed={play.hand == hand}
+        on.click={play.change_hand(hand)}
+        on.pointerdown={if event.touch and play.swinging is not none { play.change_hand(hand) }}
+      >
         {hand.label}
       </button>
     }
@@ -248,7 +253,8 @@ view NextMove() {
       <button id="next-move" class="primary" on.click={play.score_round()}>
         "Score the round"
       </button>
-    } else if play.hand == :swing {
+    } else if play.hand == :swing or play.swinging is not none {
+      // A swing keeps its button through a change of hands, so that letting go isn't a click.
       <SwingButton/>
     } else {
       // A button that's really disabled would drop the focus.

@@ -1,8 +1,8 @@
 // Changing hands in the middle of a match.
 import test_tabs { BrowserTab, css, role, wait }
 import ./helpers {
-  SteadyHands, advice, all_in, all_out, come_down, dropped_at, hold, in_hole, on_grass, open_yard,
-  play_round, says_to_hold, scores, status, swing_news, take_turn, tallies, visit_yard,
+  Grip, SteadyHands, advice, all_in, all_out, come_down, dropped_at, hold, in_hole, on_grass,
+  open_yard, play_round, says_to_hold, scores, status, swing_news, take_turn, tallies, visit_yard,
   wait_for_moment, wait_for_turn, wobbles,
 }
 import ./luck { Luck }
@@ -150,4 +150,97 @@ test "each tab has its own hand, and the one that changed it last is kept whole"
   expect marked(one) == "Swing"
   one.reload()
   expect marked(one) == "Steady hand" and one.texts(css(".score span")) == ["You", "Dee"]
+}
+
+// Chooses Steady hand with whatever isn't holding the swing.
+fn steady_during(tab: BrowserTab, grip: Grip) {
+  if grip == :mouse { tab.press_in("Steady hand", "enter") } else { tab.click("Steady hand") }
+  expect marked(tab) == "Steady hand"
+}
+
+test "a swing outlasts a change of hands, and no steady press takes its place" {
+  set_time_limit(300s)
+  (grip, time) = (each(Grip.all), each(100ms, 500ms))
+  tab = visit_yard()
+  grip.press(tab)
+  wait(time)
+  steady_during(tab, grip)
+  for other in Grip.all {
+    is_same_key = [grip, other].all(it => it is :space | :space_on_board)
+    if other != grip and not is_same_key { hold(tab, 0ms, grip: other) }
+  }
+
+  wait(840ms - time)
+  expect wobbles() == []
+  grip.release(tab)
+  expect swing_news(tab) == ["60 ms early · 14 cm"] and wobbles() == [140]
+  expect marked(tab) == "Steady hand"
+}
+
+test "a short press throws nothing and gives no advice, if Steady hand is chosen during it" {
+  set_time_limit(120s)
+  grip = each(Grip.all)
+  tab = visit_yard()
+  grip.press(tab)
+  wait(100ms)
+  steady_during(tab, grip)
+  grip.release(tab)
+  wait(2s)
+  expect wobbles() == [] and swing_news(tab) == []
+  hold(tab, 0ms, grip: grip)
+  expect wobbles() == [120]
+}
+
+test "letting go of a swing that was held too long isn't a steady throw in the next turn" {
+  set_time_limit(300s)
+  grip = each(Grip.all)
+  tab = visit_yard()
+  grip.press(tab)
+  wait(500ms)
+  steady_during(tab, grip)
+  wait(1s)
+  expect swing_news(tab) == ["Held too long · 30 cm"]
+  if grip is :space | :enter { tab.focus("Throw") }
+  wait_for_turn(tab)
+  grip.repeat(tab)
+  grip.release(tab)
+  wait(1s)
+  expect wobbles() == [300, 150]
+}
+
+test "a change of hands and a reload don't trade a swing for a steady throw" {
+  set_time_limit(120s)
+  tab = visit_yard()
+  time = each(100ms, 500ms)
+  Grip.space.press(tab)
+  wait(time)
+  steady_during(tab, :space)
+  wait(600ms - time)
+  tab.reload()
+  expect swing_news(tab) == ["Interrupted · 30 cm"] and marked(tab) == "Steady hand"
+  wait_for_turn(tab)
+  tab.click("Throw")
+  expect wobbles() == [300, 150, 120]
+}
+
+test "a press that began with Steady hand throws nothing once Swing is chosen" {
+  tab = open_yard()
+  Grip.mouse.press(tab)
+  tab.press_in("Swing", "enter")
+  wait(900ms)
+  Grip.mouse.release(tab)
+  wait(2s)
+  expect wobbles() == [] and marked(tab) == "Swing"
+}
+
+test "a second finger changes hands while the first holds a swing" {
+  tab = visit_yard()
+  Grip.finger.press(tab)
+  wait(500ms)
+  tab.finger_down("Steady hand", 20.0, 10.0, finger: 2)
+  tab.finger_up(finger: 2)
+  expect marked(tab) == "Steady hand"
+  wait(400ms)
+  Grip.finger.release(tab)
+  expect wobbles() == [80]
 }

@@ -63,9 +63,8 @@ fn Kept.is_possible(self) -> Bool {
     and (@mid_swing is not some(aimed) or (@can_swing() and aimed.spot.nearest_aim() == aimed.spot))
 }
 
-fn Kept.can_swing(self) -> Bool {
-  @hand == :swing and @game.thrower() == Side.red and @in_air is none
-}
+// A swing goes on after a change of hands, so it may be kept with either.
+fn Kept.can_swing(self) -> Bool { @game.thrower() == Side.red and @in_air is none }
 
 // A bag that's thrown much further than this might never come down.
 fn is_in_reach(spot: Spot) -> Bool {

@@ -105,13 +105,12 @@ test "a throw at the very end of that reach comes down, and leaves a match that'
   expect Kept { ..fresh, in_air: throw }.is_possible() and after([throw]).is_possible()
 }
 
-test "a swing is read only in the player's turn, with a swinging hand and no bag in the air" {
-  swung = Kept { ..fresh, mid_swing: hanger, last_timing: :let_go(-6) }
+test "a swing is read only in the player's turn, with either hand and no bag in the air" {
+  swung = Kept { ..fresh, hand: each(Hand.all), mid_swing: hanger, last_timing: :let_go(-6) }
   expect read(json.encode(swung)) == swung
   expect read(
     json.encode(
       each(
-        Kept { ..swung, hand: :steady, last_timing: none },
         Kept { ..swung, in_air: hanger },
         Kept { ..swung, mid_swing: on_grass },
         Kept { ..after([on_grass]), mid_swing: hanger },

@@ -44,8 +44,10 @@ pub var swinging: Swing? = none
 // What that swing has aimed, once it counts.
 pub var mid_swing: Throw? = none
 
-// Whether the player's last press was too short to be a swing.
+// Whether to tell the player that their last press was too short to be a swing.
 pub var was_too_short = false
+
+tested claim @hand == :swing or not @was_too_short
 
 // A busy page can hear of a press well after it began, so its time is compared with this.
 var turn_began = 0.0
@@ -59,7 +61,7 @@ tested claim @is_busy or @bags.map(thrown => thrown.lie) == @game.round.lies
 pub live can_throw = not @is_busy and @game.thrower() == player
 
 // Nothing else moves the match on while a swing is held.
-tested claim @swinging is none or (@can_throw and @hand == :swing)
+tested claim @swinging is none or @can_throw
 tested claim @mid_swing is none or @mid_swing == @swinging?.aimed
 
 // The wobble of the player's last throw, which is also the one that its ring shows.
@@ -127,9 +129,10 @@ pub fn change_hand(hand: Hand) {
 }
 
 pub fn throw_steadily(aimed: Throw) {
-  claim if old @hand == :swing { throw_bag never called }
+  // A swing that's still held can't be traded for a steady throw.
+  claim throw_bag.calls.size == if old @hand == :steady and old @swinging is none { 1 } else { 0 }
 
-  if @hand == :steady { throw_bag(aimed, none) }
+  if @hand == :steady and @swinging is none { throw_bag(aimed, none) }
 }
 
 pub fn now() -> F64 { window.performance.now() }
@@ -182,7 +185,7 @@ pub fn let_go(holder: Holder, time: F64) {
   held = @swinging else return
   if holder != held.holder { return }
   timing = swing.let_go(held.held_at(time))
-  @was_too_short = timing is none
+  @was_too_short = timing is none and @hand == :swing
   end_swing(timing)
 }
 

@@ -251,13 +251,14 @@ fn meter_color(tab: BrowserTab, time: Duration) -> TestColor {
   tab.color_at(helpers.canvas(), bar.start.x + bar.length * F64(time.ms()) / 1500.0, bar.start.y)
 }
 
-test "during a swing the meter fills, and the ring is what letting go would earn" {
+test "during a swing the meter fills, and the ring is what letting go would earn, by either hand" {
   set_time_limit(120s)
   amber = TestColor { r: 242, g: 184, b: 75, a: 255 }
   tab = open_swinging(10)
   expect meter_color(tab, 20ms) != amber
   Grip.space_on_board.press(tab)
   tab.press("right")
+  if each(false, true) { tab.click("Steady hand") }
   var held = 0ms
   for (time, wobble) in [(100ms, 300), (500ms, 300), (800ms, 180), (900ms, 80), (1100ms, 280)] {
     wait(time - held)
