@@ -140,6 +140,14 @@ fn press_space(event: KeyEvent) {
   }
 }
 
+fn press_letter(event: KeyEvent) {
+  // A key that's held changes hands once.
+  claim if event.repeat { play.change_hand never called }
+
+  if event.repeat or event.ctrl or event.alt or event.meta { return }
+  if event.key is "h" | "H" { play.change_hand(play.hand.other()) }
+}
+
 // Paints a frame only when the scene or the canvas's size has changed.
 fn keep_painted(canvas: HTMLCanvasElement) {
   pen = canvas.get_context("2d") else return
@@ -207,6 +215,7 @@ view Board() {
     on.keydown.up.prevent={aim_at(@spot.across, @spot.along + 20)}
     on.keydown.down.prevent={aim_at(@spot.across, @spot.along - 20)}
     on.keydown.space.prevent={press_space(event)}
+    on.keydown={press_letter(event)}
   ></canvas>
 }
 

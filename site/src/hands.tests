@@ -1,9 +1,9 @@
 // Changing hands in the middle of a match.
 import test_tabs { BrowserTab, css, role, wait }
 import ./helpers {
-  Grip, SteadyHands, advice, all_in, all_out, come_down, dropped_at, hold, in_hole, on_grass,
-  open_yard, play_round, says_to_hold, scores, status, swing_news, take_turn, tallies, visit_yard,
-  wait_for_moment, wait_for_turn, wobbles,
+  Grip, SteadyHands, advice, all_in, all_out, canvas, come_down, dropped_at, hold, in_hole,
+  on_grass, open_yard, play_round, says_to_hold, scores, status, swing_news, take_turn, tallies,
+  visit_yard, wait_for_moment, wait_for_turn, wobbles,
 }
 import ./luck { Luck }
 
@@ -242,5 +242,55 @@ test "a second finger changes hands while the first holds a swing" {
   expect marked(tab) == "Steady hand"
   wait(400ms)
   Grip.finger.release(tab)
+  expect wobbles() == [80]
+}
+
+test "holding H changes hands once, and the line stays until the steady throw" {
+  set_time_limit(120s)
+  tab = visit_yard()
+  expect tab.has_text(css("aside"), "H there changes hands.")
+  hold(tab, 965ms)
+  wait_for_turn(tab)
+  tab.focus(canvas())
+  tab.key_down("h")
+  for _ in 0..5 {
+    wait(400ms)
+    tab.key_repeat("h")
+    expect marked(tab) == "Steady hand"
+  }
+
+  tab.key_up("h")
+  expect marked(tab) == "Steady hand" and swing_news(tab) == ["60 ms late · 14 cm"]
+  tab.press("space")
+  expect wobbles() == [140, 150, 120] and swing_news(tab) == []
+}
+
+test "H changes hands either way, in either case, and only on the board" {
+  tab = visit_yard()
+  for (key, hand) in [("h", "Steady hand"), ("shift+h", "Swing")] {
+    tab.press_in(canvas(), key)
+    expect marked(tab) == hand
+  }
+
+  for key in ["ctrl+h", "alt+h", "meta+h", "g"] {
+    tab.press_in(canvas(), key)
+    expect marked(tab) == "Swing"
+  }
+
+  tab.press_in("Throw", "h")
+  expect marked(tab) == "Swing"
+}
+
+test "H doesn't end a swing that Space holds on the board" {
+  tab = visit_yard()
+  Grip.space_on_board.press(tab)
+  for hand in ["Steady hand", "Swing", "Steady hand"] {
+    wait(300ms)
+    tab.press("h")
+    Grip.space_on_board.repeat(tab)
+    expect marked(tab) == hand and wobbles() == []
+  }
+
+  Grip.space_on_board.release(tab)
   expect wobbles() == [80]
 }

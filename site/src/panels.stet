@@ -126,7 +126,7 @@ pub view Help() {
     <small class="muted">
       "Drag on the board to aim, or Tab to it for the arrow keys and Space. "
       "The hole is 3 and the board is 1, and only the difference scores. "
-      "Space on the board scores a round too."
+      "Space on the board scores a round too, and H there changes hands."
     </small>
     if play.hand == :swing {
       <small class="muted">

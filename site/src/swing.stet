@@ -6,6 +6,12 @@ pub table Hand | label: Str {
   steady       | "Steady hand"
 }
 
+pub fn Hand.other(self) -> Hand {
+  claim result != self
+
+  if self == :swing { :steady } else { :swing }
+}
+
 pub const steady_wobble = 120
 
 // These are all counted from the press.
