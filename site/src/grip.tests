@@ -275,7 +275,7 @@ test "a cancelled touch doesn't end a swing that a key holds" {
   expect wobbles() == [80]
 }
 
-test "a line outlasts a reload in flight, and goes once the next swing counts" {
+test "a line outlasts a reload in flight, and stays until the next throw" {
   set_time_limit(120s)
   tab = visit_yard()
   come_down([in_hole, on_grass])
@@ -287,8 +287,10 @@ test "a line outlasts a reload in flight, and goes once the next swing counts" {
   expect swing_news(tab) == ["60 ms early · 14 cm"] and wobbles() == [140, 150]
   expect tallies(tab) == ["3 this round · 3 left", "0 this round · 3 left"]
   Grip.mouse.press(tab)
-  wait(200ms)
-  expect swing_news(tab) == []
+  wait(900ms)
+  expect swing_news(tab) == ["60 ms early · 14 cm"]
+  Grip.mouse.release(tab)
+  expect swing_news(tab) == ["On the mark · 8 cm"]
 }
 
 test "two tabs swing at once, and each throws one bag by its own timing" {

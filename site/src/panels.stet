@@ -45,7 +45,7 @@ pub view Scoreboard() {
 
 pub view SwingNews() {
   <div class="swing-news" aria-live="polite">
-    if play.last_timing is some(timing) and play.mid_swing is none { <p>{timing.line()}</p> }
+    if play.last_timing is some(timing) { <p>{timing.line()}</p> }
     if play.was_too_short { <p class="hint">"Hold to swing, and let go on the mark"</p> }
   </div>
 }

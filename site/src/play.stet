@@ -42,7 +42,7 @@ pub live is_bag_moving = @in_air is not none
 pub var swinging: Swing? = none
 
 // What that swing has aimed, once it counts.
-pub var mid_swing: Throw? = none
+var mid_swing: Throw? = none
 
 // Whether to tell the player that their last press was too short to be a swing.
 pub var was_too_short = false
