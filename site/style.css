@@ -39,8 +39,8 @@
 
 @media (max-width: 44rem) {
   .yard { grid-template-columns: minmax(0, 1fr); height: auto }
-  /* The rest of the first screen is for the panel, as far as Throw. */
-  .yard canvas { height: clamp(40dvh, 100dvh - 27rem, 52dvh) }
+  /* The rest of the first screen is for the panel, as far as Throw and the switch. */
+  .yard canvas { height: clamp(40dvh, 100dvh - 30rem, 52dvh) }
   .yard aside { gap: 0.5rem; padding-top: 0.6rem }
   .yard aside > h1, .yard aside > p { margin: 0 }
 }

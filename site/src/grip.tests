@@ -304,13 +304,17 @@ test "two tabs swing at once, and each throws one bag by its own timing" {
   expect swing_news(one) == ["60 ms early · 14 cm"] and swing_news(other) == ["On the mark · 8 cm"]
 }
 
-test "on a phone the yard and Throw are on the first screen, even under a notice" {
+test "on a phone the yard, Throw and the switch are on the first screen, even under a notice" {
   tab = test_tabs.open_blank_tab()
   tab.add_touch_screen()
   tab.resize(390, 800, pixel_ratio: 3.0)
   if each(false, true) { tab.store(:local, helpers.storage_key, "oops") }
   tab.visit("/")
-  (yard, button) = (tab.bounding_box(canvas()), tab.bounding_box("Throw"))
-  expect yard.y == 0.0 and button.y + button.height <= 800.0
+  expect tab.bounding_box(canvas()).y == 0.0
+  for button in ["Throw", "Swing", "Steady hand"] {
+    box = tab.bounding_box(button)
+    expect box.y + box.height <= 800.0
+  }
+
   expect not tab.overflows_horizontally(css("html"))
 }

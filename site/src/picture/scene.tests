@@ -286,6 +286,24 @@ test "the rings and the meter follow the switch" {
   }
 }
 
+test "on a phone the switch, the meter and Throw are used with no scrolling" {
+  set_time_limit(120s)
+  tab = test_tabs.open_blank_tab()
+  tab.add_touch_screen()
+  tab.resize(390, 800, pixel_ratio: 3.0)
+  tab.visit("/")
+  tab.set_frame_rate(2)
+  for hand in ["Steady hand", "Swing"] {
+    tab.tap(hand)
+    wait_for_paint()
+    expect (meter_color(tab, 900ms) == TestColor { ..white, a: 255 }) == (hand == "Swing")
+  }
+
+  helpers.hold(tab, 900ms, grip: :finger)
+  expect helpers.swing_news(tab) == ["On the mark · 8 cm"]
+  expect tab.bounding_box(helpers.canvas()).y == 0.0
+}
+
 test "a moving bag has a ring just if it was swung, whatever the switch says by then" {
   set_time_limit(120s)
   was_swung = each(true, false)
@@ -303,7 +321,7 @@ test "a moving bag has a ring just if it was swung, whatever the switch says by 
 }
 
 test "the meter is in the picture and near the aim, wherever that is" {
-  (width, height) = each((320.0, 240.0), (390.0, 392.0), (928.0, 800.0))
+  (width, height) = each((320.0, 240.0), (390.0, 320.0), (390.0, 392.0), (928.0, 800.0))
   aim = Spot { across: each(-450, 0, 450), along: each(0, 420, 1220) }
   lens = Lens(camera.on_board, width, height)
   bar = meter.track(aim, lens, width, height)
