@@ -47,6 +47,7 @@ var mid_swing: Throw? = none
 // Whether to tell the player that their last press was too short to be a swing.
 pub var was_too_short = false
 
+// Steady hand is never told to hold.
 tested claim @hand == :swing or not @was_too_short
 
 // A busy page can hear of a press well after it began, so its time is compared with this.
@@ -57,6 +58,9 @@ pub var is_stand_in = false
 
 // Between throws, the bags that are shown are the ones that are counted.
 tested claim @is_busy or @bags.map(thrown => thrown.lie) == @game.round.lies
+
+// During one, those are the bags that it was thrown among.
+tested claim @in_air is none or @bags_before.map(thrown => thrown.lie) == @game.round.lies
 
 pub live can_throw = not @is_busy and @game.thrower() == player
 
@@ -93,6 +97,9 @@ fn keep(is_move: Bool = true) {
     and saved.last_timing == @last_timing
     and saved.mid_swing == @mid_swing
 
+  // Callers need this to tell which bags were kept.
+  claim @in_air == old @in_air
+
   if is_move { @is_stand_in = false }
   kept.save(Kept {
     opponent: @opponent,
@@ -122,6 +129,23 @@ pub fn start(against: Rival, hand: Hand) {
 
 // This is for the next press. Whatever is under way goes on as it was.
 pub fn change_hand(hand: Hand) {
+  claim @hand == hand
+  claim if hand != old @hand { last kept.save(saved) returned _ and saved.hand == hand }
+
+  // No score, bag or turn changes, and nothing is thrown or given a second try.
+  claim @game == old @game and identical(@bags, old @bags) and @is_busy == old @is_busy
+  claim @in_air == old @in_air and identical(@bags_before, old @bags_before)
+  claim identical(@swinging, old @swinging) and @mid_swing == old @mid_swing
+  claim @last_timing == old @last_timing and carry_on never called
+
+  // Nor would a reload find any of them changed.
+  claim before kept.save(saved) {
+    saved.game == old @game
+      and identical(saved.bags, if old @in_air is none { old @bags } else { old @bags_before })
+      and saved.in_air == old @in_air
+      and saved.mid_swing == old @mid_swing
+  }
+
   if hand == @hand { return }
   @hand = hand
   @was_too_short = false
