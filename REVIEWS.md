@@ -46,3 +46,41 @@ README.md allows each of these, and each could hurt a player.
 - Thirteen minutes of random swings, reloads and changes of hands against June and Walt, through ten rounds, a win and Play again. Every round added up, the scores and the switch always agreed with what was kept, and no bag in the air got a second spot.
 
 I had only Chromium, and no real phone or screen reader.
+
+## 2027-01-09, a second look, of 4d944fd
+
+The code is the same as above, so bugs 1 to 3 still stand, and I didn't try them again. Everything here but the physics was seen in the built page, in Chromium.
+
+### Bugs, worst first
+
+**4. After the browser restarts its graphics, the yard is blank, then shrunken, and the pointer aims somewhere else.**
+
+- Input: open a match at 1280 by 800, at a pixel density of 2, with Steady hand. Have Chromium restart its graphics process, as it does after a driver fault. I used the DevTools protocol's `Browser.crashGpuProcess`. The page lives on, and its canvas hears `contextlost` and then `contextrestored`. Click at (245, 180), which is where the hole is drawn from then on, and throw.
+- Right answer: the yard is shown as before, and pointing at the hole aims at the hole, (0, 990). README.md says that you drag on the board to aim.
+- What it did: the yard stayed blank until the click. It was then drawn at half size in the top left corner, and the click aimed at (-450, 1220), off the board's back corner. The bag scored nothing. On a phone of 390 by 800, at a density of 3, the yard was a third of its size.
+- It stayed that way through the rival's turn and a new match. A reload or a resize mends it, and the kept match isn't harmed.
+
+**5. A second touch on the yard takes the aim, and the finger that's dragging stops working.**
+
+- Input: on a phone of 390 by 800, put a finger on the board at (190, 250). Touch the yard's edge at (20, 300) for a moment with another, as a thumb that holds the phone might. Drag the first finger on to the hole, at (205, 144), lift it, and throw.
+- Right answer: the aim is the hole, where the drag ended. The same drag with no second touch aims at (-2, 984).
+- What it did: the aim jumped to (-450, 0), on the grass, and ignored the rest of the drag. The bag was thrown with that aim. The ring does show it, and a new drag mends it.
+
+### For the owner to decide
+
+- **Just looking at an old tab can wipe out the match.** I threw, and went to a new tab while the bag was in the air. There I played the round out and scored it, for 2 to 0, and closed that tab. The old one came to the front, finished its throw, and replaced the kept match with its own, at 0 to 0, though I pressed nothing in it. README.md allows this, since that tab "last moved". Should a tab that has fallen behind be able to replace the match by itself?
+- **A stalled connection stops the match at "Dee is thinking".** The page fetches a second script, `worker-jobs-….js`, when the rival first thinks. With that request left unanswered, Dee was still thinking two minutes later, and nothing said why. If the request fails outright, she throws within seconds. Should she stop waiting for it?
+- **Scrolling a phone from Throw costs a bag.** At 390 by 800, Throw spans the screen near the bottom. A swipe of 300 pixels up from it, over half a second, scrolled nothing, and threw "360 ms early · 30 cm". README.md allows this, since sliding off doesn't end a swing.
+- **On a small phone held sideways, you swing blind.** At 667 by 375, with all of Throw in view, none of the yard or the meter is. Only 390 by 800 is promised.
+- **A second finger's tap is mostly ignored.** While one finger rests on the yard, tapping Steady hand changes nothing, and nor does Throw with Steady hand, though a swing works. While one holds a swing, tapping Grippy side down leaves the next throw slick. Browsers make no click of such a tap, but README.md says that the switch works at any moment, and that a change of face during a swing is for the next throw.
+
+### Tried, and found sound
+
+- The physics, outside the page, from the other side of bug 1: 6,000 rounds of one, three or eight bags, mostly near the hole, and about a third of the throws at the lowest arc. No bag went through the hole and was then removed, passed through the wood, or counted on the board while wholly under it. Some stop just short of dropping, as (-9, 805, 50, slick) does by 0.35 s, which the owner has already chosen to leave.
+- Matches that the two earlier versions really kept, one with a bag in the air and one in mid-swing, opened in this version.
+- The rival, with its script missing, cut off or replaced by a web page, and with six new matches started around its turns. On a board with five bags, it thought for under nine seconds.
+- A browser that blocks all storage, and high contrast colors.
+- A short press followed at once by a swing, turning the phone in mid-swing, and leaving the page in mid-swing and coming Back.
+- A double tap on New match just where a rival's button then appears, a long touch with Steady hand, and aiming with all the text selected.
+
+I too had only Chromium, with simulated touches, and no real phone or screen reader.
