@@ -25,3 +25,9 @@ with open_browser() as browser:
     expect_soon(lambda: tab.texts("[role=status]"), ["You to throw"], "the turn")
     expect(tab.texts(".score strong"), ["12", "0"], "the scores after a throw and a reload")
     expect([it[-6:] for it in tab.texts(".score small")], ["3 left"] * 2, "the bags")
+
+    # A window that was in view all along has only the focus to go by.
+    match["game"]["red_score"] = 15
+    tab.keep(match)
+    tab.run("dispatchEvent(new Event('focus'))")
+    expect(tab.texts(".score strong"), ["15", "0"], "the scores on getting the focus")

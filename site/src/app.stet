@@ -35,6 +35,15 @@ var arc: Arc = play.last_aim.arc
 var face = play.last_aim.face
 var is_dragging = false
 
+// A match that's taken up brings the aim that was last thrown in it, as it does after a reload.
+task follow_match {
+  restart on play.times_caught_up
+
+  @spot = play.last_aim.spot
+  @arc = play.last_aim.arc
+  @face = play.last_aim.face
+}
+
 // When the latest frame of a swing began.
 var frame_time = 0.0
 
@@ -177,7 +186,10 @@ view Page() {
   // A swing is let go wherever the pointer or the focus has got to, so the whole page listens.
   <main
     class="yard dark"
-    on.mount={grip.watch_for_leaving()}
+    on.mount={
+      grip.watch_for_leaving()
+      play.watch_for_return()
+    }
     on.pointerup={grip.lift(event)}
     on.pointercancel={grip.cancel(event)}
     on.keyup={grip.lift_key(event)}
@@ -255,9 +267,7 @@ view HandSwitch() {
 view NextMove() {
   <div tabindex="-1" on.focus={Window.focus("next-move")}>
     if play.game.winner() is not none {
-      <button id="next-move" class="primary" on.click={play.start(play.opponent, play.hand)}>
-        "Play again"
-      </button>
+      <button id="next-move" class="primary" on.click={play.play_again()}>"Play again"</button>
     } else if play.game.round.is_complete() {
       <button id="next-move" class="primary" on.click={play.score_round()}>
         "Score the round"

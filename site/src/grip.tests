@@ -293,15 +293,17 @@ test "a line outlasts a reload in flight, and stays until the next throw" {
   expect swing_news(tab) == ["On the mark · 8 cm"]
 }
 
-test "two tabs swing at once, and each throws one bag by its own timing" {
+test "if two tabs swing at once, one bag is thrown, and both then show it" {
   (one, other) = (visit_yard(), visit_yard())
   for tab in [one, other] { Grip.space.press(tab) }
   wait(840ms)
   Grip.space.release(one)
   wait(60ms)
   Grip.space.release(other)
-  expect wobbles() == [140, 80]
-  expect swing_news(one) == ["60 ms early · 14 cm"] and swing_news(other) == ["On the mark · 8 cm"]
+
+  // The second swing to count finds the first one kept, as a reload would.
+  expect wobbles() == [300]
+  for tab in [one, other] { expect swing_news(tab) == ["Interrupted · 30 cm"] }
 }
 
 test "on a phone the yard, Throw and the switch are on the first screen, even under a notice" {

@@ -2,18 +2,12 @@
 import test_tabs { BrowserTab, css, role, wait }
 import ./helpers {
   Grip, SteadyHands, advice, all_in, all_out, canvas, come_down, dropped_at, hold, in_hole,
-  on_grass, open_yard, play_round, says_to_hold, scores, status, swing_news, take_turn, tallies,
-  visit_yard, wait_for_moment, wait_for_turn, wobbles,
+  kept_text, marked, on_grass, open_yard, play_round, says_to_hold, scores, status, swing_news,
+  take_turn, tallies, visit_yard, wait_for_moment, wait_for_turn, wobbles,
 }
 import ./luck { Luck }
 
 with test_tabs, Luck = SteadyHands {}
-
-fn marked(tab: BrowserTab) -> Text { tab.texts(css(".hands [aria-pressed=true]")).join("|") }
-
-fn kept_text(tab: BrowserTab) -> Text {
-  tab.stored(:local, helpers.storage_key) else panic("nothing is kept")
-}
 
 test "a first visit marks Swing, and with Steady hand one click throws" {
   set_time_limit(120s)
@@ -139,17 +133,6 @@ test "a change of hands leaves the notice of an unreadable match" {
   expect tab.count(role(:alert)) == 1
   tab.click("Throw")
   expect tab.count(role(:alert)) == 0
-}
-
-test "each tab has its own hand, and the one that changed it last is kept whole" {
-  set_time_limit(120s)
-  (one, other) = (visit_yard(), visit_yard())
-  one.click("New match")
-  one.click("June")
-  other.click("Steady hand")
-  expect marked(one) == "Swing"
-  one.reload()
-  expect marked(one) == "Steady hand" and one.texts(css(".score span")) == ["You", "Dee"]
 }
 
 // Chooses Steady hand with whatever isn't holding the swing.

@@ -35,6 +35,10 @@ pub fn come_down(throws: [Throw]) {
 
 pub const storage_key = "bags-on-the-board"
 
+pub fn kept_text(tab: BrowserTab) -> Text {
+  tab.stored(:local, storage_key) else panic("nothing is kept")
+}
+
 // Every frame has to be painted, so a match is much quicker with few of them.
 pub fn visit_yard() -> BrowserTab {
   tab = open_tab("/")
@@ -101,6 +105,9 @@ pub fn swing_news(tab: BrowserTab) -> List<Text> { tab.texts(css(".swing-news p"
 // Whether the panel says how to use Throw for a swing.
 pub fn says_to_hold(tab: BrowserTab) -> Bool { tab.has_text(css("aside"), "Hold Throw to swing") }
 
+// The hand that the switch marks.
+pub fn marked(tab: BrowserTab) -> Text { tab.texts(css(".hands [aria-pressed=true]")).join("|") }
+
 // A wobble shows who threw each bag.
 pub fn wobbles() -> List<Int> { Luck.release.calls.map(call => Int(call.args.wobble)) }
 
@@ -149,6 +156,17 @@ pub fn wait_for_moment(is_reached: fn() -> Bool) {
   }
 
   expect is_reached()
+}
+
+// A first round in which these bags have been thrown.
+pub fn after(throws: [Throw]) -> Kept {
+  var so_far = kept.fresh
+  for throw in throws {
+    so_far.bags = toss.play_out(so_far.bags, throw)
+    so_far.game.record_throw(so_far.bags.map(thrown => thrown.lie))
+  }
+
+  so_far
 }
 
 // A match with swings, in which Dee threw first and the round's last bag is the player's.

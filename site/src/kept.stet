@@ -39,18 +39,23 @@ pub const fresh = Kept {
 
 const storage_key = "bags-on-the-board"
 
-// It's none if what was kept can't be read, or couldn't be a match.
-pub fn load() -> Kept? { read(Storage.get(:local, storage_key) else return fresh) }
+pub fn stored_text() -> Text? { Storage.get(:local, storage_key) }
 
-// The whole match goes in one write, so two tabs can't leave a mix of theirs.
-pub fn save(kept: Kept) {
+// It's none if what was kept can't be read, or couldn't be a match.
+pub fn load(stored: Text?) -> Kept? { read(stored else return fresh) }
+
+// The whole match goes in one write, so two tabs can't leave a mix of theirs. It returns the text
+// that's then stored.
+pub fn save(kept: Kept) -> Text? {
   claim last Storage.set(:local, storage_key, text) returned is_written
     and (text is not some(whole) or (is_written and json.spells(whole, kept)))
 
-  if Storage.set(:local, storage_key, json.encode(kept)) { return }
+  encoded = json.encode(kept)
+  if Storage.set(:local, storage_key, encoded) { return encoded }
 
   // An earlier moment of the match mustn't stay, or a reload would undo the throws since then.
   _ = Storage.set(:local, storage_key, none)
+  stored_text()
 }
 
 // Whether play could have led to this. Match's own claims are checked as it's decoded.

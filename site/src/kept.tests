@@ -1,16 +1,5 @@
-import ./helpers { dropped_at, in_hole, on_grass }
+import ./helpers { after, dropped_at, in_hole, on_grass }
 import ./vector { Vector }
-
-// A first round in which these bags have been thrown.
-fn after(throws: [Throw]) -> Kept {
-  var kept = fresh
-  for throw in throws {
-    kept.bags = toss.play_out(kept.bags, throw)
-    kept.game.record_throw(kept.bags.map(thrown => thrown.lie))
-  }
-
-  kept
-}
 
 const hanger = dropped_at(0, 890)
 

@@ -17,9 +17,13 @@ pub const player = Side.red
 // A landing is over in a blink, so it's shown at this share of its real speed.
 const landing_pace = 0.6
 
-// This is read just once, so that each tab plays on by itself.
-var loaded = kept.load()
+// The kept match as this page last read it or wrote it. Any other text there is another page's.
+var known_text = kept.stored_text()
+
+// The match that this page opened with, or last took up.
+var loaded = kept.load(@known_text)
 live opened = @loaded else kept.fresh
+pub var times_caught_up = 0
 
 pub var opponent = @opened.opponent
 pub var hand = @opened.hand
@@ -76,6 +80,9 @@ pub fn name_of(side: Side) -> Text {
 }
 
 task pick_up {
+  restart on @times_caught_up
+
+  carry_on.stop()
   if @loaded is none {
     start(@opponent, @hand)
     @is_stand_in = true
@@ -86,7 +93,73 @@ task pick_up {
   }
 }
 
+// A browser that keeps nothing has no match to be behind.
+fn is_behind() -> Bool {
+  claim last Storage.get(:local, _) returned found
+    and result == (found is not none and found != @known_text)
+
+  stored = kept.stored_text()
+  stored is not none and stored != @known_text
+}
+
+// Leaves the vars as if the page had just been opened. `pick_up` carries on from there.
+fn take_up() {
+  claim last kept.load(text) returned found and text == @known_text and identical(found, @loaded)
+  claim @opponent == @opened.opponent and @game == @opened.game and identical(@bags, @opened.bags)
+  claim @in_air == @opened.in_air and @hand == @opened.hand and @swinging is none
+
+  @known_text = kept.stored_text()
+  @loaded = kept.load(@known_text)
+  @opponent = @opened.opponent
+  @hand = @opened.hand
+  @game = @opened.game
+  clear_board()
+  @bags = @opened.bags
+  @bags_before = @opened.bags
+  @last_aim = @opened.mid_swing else @opened.last_aim
+  @last_timing = @opened.last_timing
+  @in_air = @opened.in_air
+  @is_busy = @opened.in_air is not none
+  clear_swing()
+  @was_too_short = false
+  @is_stand_in = false
+}
+
+// Returns true if the page had fallen behind. Its caller then has to drop what it was doing.
+fn catch_up() -> Bool {
+  claim last is_behind returned was_behind and result == was_behind
+
+  if not is_behind() { return false }
+  take_up()
+  @times_caught_up += 1
+  true
+}
+
+// This doesn't follow each write, since it would cut off a swing that another page is holding.
+pub fn watch_for_return() {
+  window.on_focus(_ => _ = catch_up())
+  window.on_pageshow(_ => _ = catch_up())
+  document.on_visibilitychange(_ => if not document.hidden { _ = catch_up() })
+}
+
+type FellBehind {}
+
+// For a page that's moving on by itself. The player may be in the middle of a swing in another, and
+// taking that up would throw it as interrupted, so it's given time to end.
+fn make_sure_of_match() {
+  var seen = @known_text
+  while kept.stored_text() != seen {
+    seen = kept.stored_text()
+    if kept.load(seen)?.mid_swing is not none { await sleep(swing.longest) }
+  }
+
+  if is_behind() { fail FellBehind {} }
+}
+
 fn keep(is_move: Bool = true) {
+  // No page writes over a match that it hasn't seen.
+  claim before kept.save(_) { last is_behind returned false }
+
   claim last kept.save(saved) returned _
     and saved.opponent == @opponent
     and saved.game == @game
@@ -100,8 +173,9 @@ fn keep(is_move: Bool = true) {
   // Callers need this to tell which bags were kept.
   claim @in_air == old @in_air
 
+  if is_behind() { panic("a page has to catch up before it keeps anything") }
   if is_move { @is_stand_in = false }
-  kept.save(Kept {
+  @known_text = kept.save(Kept {
     opponent: @opponent,
     game: @game,
     bags: if @in_air is none { @bags } else { @bags_before },
@@ -113,7 +187,9 @@ fn keep(is_move: Bool = true) {
   })
 }
 
+// This works even in a page that has fallen behind.
 pub fn start(against: Rival, hand: Hand) {
+  if is_behind() { take_up() }
   carry_on.stop()
   @opponent = against
   @hand = hand
@@ -127,8 +203,18 @@ pub fn start(against: Rival, hand: Hand) {
   keep()
 }
 
-// This is for the next press. Whatever is under way goes on as it was.
+pub fn play_again() {
+  if not catch_up() { start(@opponent, @hand) }
+}
+
 pub fn change_hand(hand: Hand) {
+  claim catch_up returned true or set_hand(hand) called
+
+  if not catch_up() { set_hand(hand) }
+}
+
+// This is for the next press. Whatever is under way goes on as it was.
+fn set_hand(hand: Hand) {
   claim @hand == hand
   claim if hand != old @hand { last kept.save(saved) returned _ and saved.hand == hand }
 
@@ -193,8 +279,10 @@ pub fn leave() {
 }
 
 fn keep_swing(held: Swing) {
-  claim last kept.save(saved) returned _ and saved.mid_swing == held.aimed
+  claim catch_up returned true
+    or (last kept.save(saved) returned _ and saved.mid_swing == held.aimed)
 
+  if catch_up() { return }
   @mid_swing = held.aimed
   keep()
 }
@@ -239,7 +327,7 @@ fn end_swing(timing: Timing?) {
   // A busy page may hear of the letting go only after it has kept the swing.
   was_kept = @mid_swing is not none
   clear_swing()
-  if was_kept { keep() }
+  if was_kept and not catch_up() { keep() }
 }
 
 fn clear_swing() {
@@ -248,7 +336,8 @@ fn clear_swing() {
 }
 
 fn throw_bag(aimed: Throw, timing: Timing?) {
-  claim carry_on.calls.size == if old @can_throw { 1 } else { 0 }
+  claim carry_on.calls.size <= if old @can_throw { 1 } else { 0 }
+  claim not old @can_throw or carry_on called or catch_up returned true
   claim before carry_on(thrown, _, in_air, timed) {
     thrown == aimed
       and in_air is none
@@ -256,7 +345,7 @@ fn throw_bag(aimed: Throw, timing: Timing?) {
       and last note_throw(aimed, timing) returned _
   }
 
-  if not @can_throw { return }
+  if not @can_throw or catch_up() { return }
   note_throw(aimed, timing)
   carry_on(aimed, @opponent, timing: timing)
 }
@@ -272,7 +361,7 @@ fn note_throw(aimed: Throw, timing: Timing?) {
 }
 
 pub fn score_round() {
-  if @is_busy or not @game.round.is_complete() { return }
+  if catch_up() or @is_busy or not @game.round.is_complete() { return }
   @game.score_round()
   clear_board()
   keep()
@@ -312,11 +401,17 @@ action carry_on(aimed: Throw?, against: Rival, in_air: Throw? = none, timing: Ti
   claim before Luck.release(_, _) { in_air is none or fly returned _ }
 
   @is_busy = true
-  if in_air is some(throw) { await fly(throw, @bags) }
-  if aimed is some(throw) { await pitch(throw, swing.earned_by(timing)) }
-  if @game.thrower() == player.other() {
-    reply = await think(against)
-    await pitch(reply, against.wobble)
+  {
+    if in_air is some(throw) { await fly(throw, @bags) }
+    if aimed is some(throw) { await pitch(throw, swing.earned_by(timing)) }
+    if @game.thrower() == player.other() {
+      reply = await think(against)
+      await make_sure_of_match()
+      await pitch(reply, against.wobble)
+    }
+  } catch FellBehind(_) {
+    _ = catch_up()
+    return
   }
 
   @is_busy = false
@@ -380,9 +475,14 @@ fn fly(throw: Throw, take lying: List<Bag>) {
   }
 
   // It stops being kept as in the air just when it's kept as counted, so it's counted once.
-  claim Match.record_throw.calls.size == 1
+  claim Match.record_throw.calls.size == if succeeds { 1 } else { 0 }
   claim before kept.save(saved) { Match.record_throw returned _ and saved.in_air is none }
-  claim last kept.save(saved) returned _ and saved.game == @game and identical(saved.bags, @bags)
+  claim if succeeds {
+    last kept.save(saved) returned _ and saved.game == @game and identical(saved.bags, @bags)
+  }
+
+  // It's left uncounted only if another page has changed the match.
+  claim if fails { last is_behind returned true }
 
   path = Flight(throw)
   var landing = Toss(lying, throw), seconds = 0.0
@@ -401,6 +501,7 @@ fn fly(throw: Throw, take lying: List<Bag>) {
     @bags = if due < 0.0 { lying + [path.bag_at(seconds)] } else { landing.bags }
   }
 
+  await make_sure_of_match()
   @game.record_throw(landing.bags.map(thrown => thrown.lie))
   @in_air = none
   keep()

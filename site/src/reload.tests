@@ -1,8 +1,8 @@
 // What a reload leaves of a match.
 import test_tabs { BrowserTab, TestColor, css, role, wait }
 import ./helpers {
-  SteadyHands, all_in, all_out, before_swings, canvas, come_down, dropped_at, in_hole, on_grass,
-  open_yard, play_round, scores, status, take_turn, tallies, untouched, wait_for_moment,
+  SteadyHands, all_in, all_out, before_swings, canvas, come_down, dropped_at, in_hole, kept_text,
+  on_grass, open_yard, play_round, scores, status, take_turn, tallies, untouched, wait_for_moment,
   wait_for_turn, wobbles,
 }
 import ./flight { Flight }
@@ -191,8 +191,6 @@ const crowded: List<Throw> = [
 
 const key = helpers.storage_key
 
-fn kept_text(tab: BrowserTab) -> Text { tab.stored(:local, key) else panic("nothing is kept") }
-
 test "a crowded round ends just the same, bead for bead, however it's reloaded" {
   set_time_limit(300s)
   calm = open_yard()
@@ -264,29 +262,6 @@ test "if the browser won't keep the match, play goes on, and a reload doesn't go
   expect tallies(tab) == List.filled(2, "3 this round · 2 left") and notices(tab) == []
   tab.reload()
   expect names(tab) == ["You", "Dee"] and tallies(tab) == untouched and notices(tab) == []
-}
-
-test "two tabs play on separately, and the match of the one that moved last is kept whole" {
-  set_time_limit(120s)
-  (one, other) = (open_yard(), open_yard())
-  choose_rival(one, "June")
-  choose_rival(other, "Walt")
-
-  // Both have a bag in the air at once.
-  come_down([in_hole, dropped_at(200, 300), on_grass, on_grass])
-  one.click("Throw")
-  other.click("Throw")
-  for tab in [one, other] { wait_for_turn(tab) }
-  expect names(one)[1] == "June" and tallies(one)[0] == "3 this round · 3 left"
-  expect names(other)[1] == "Walt" and tallies(other)[0] == "1 this round · 3 left"
-
-  (mover, idler) = each((one, other), (other, one))
-  come_down([on_grass, on_grass])
-  take_turn(mover)
-  expect tallies(idler)[1] == "0 this round · 3 left"
-  idler.reload()
-  expect (names(idler), tallies(idler)) == (names(mover), tallies(mover))
-  expect tallies(idler)[1] == "0 this round · 2 left"
 }
 
 test "Steady hand is chosen for a match, and lasts through a reload and Play again" {

@@ -1,21 +1,19 @@
 // Several open pages, which all have the one match.
 import json
 import random
-import test_tabs { BrowserTab, css, wait }
+import test_tabs { BrowserTab, css, role, wait }
 import ./helpers {
-  Grip, SteadyHands, all_in, all_out, come_down, hold, in_hole, on_grass, open_yard, play_round,
-  scores, status, swing_news, tallies, untouched, visit_yard, wait_for_turn, wobbles,
+  Grip, SteadyHands, all_in, all_out, come_down, hold, in_hole, kept_text, marked, on_grass,
+  open_yard, play_round, scores, status, swing_news, take_turn, wait_for_moment, tallies, untouched,
+  visit_yard, wait_for_turn, wobbles,
 }
 import ./kept { Kept }
 import ./luck { Luck }
 import ./rival { Rival }
 import ./scoring { Side }
 import ./throwing { Throw, Wobble }
-import ./toss
 
 with test_tabs, Luck = SteadyHands {}
-
-fn marked(tab: BrowserTab) -> Text { tab.texts(css(".hands [aria-pressed=true]")).join("|") }
 
 fn switch(from: BrowserTab, to: BrowserTab) {
   from.hide()
@@ -91,6 +89,158 @@ test "a bag that's swung in one tab comes down once, on its spot, in the other" 
   expect wobbles() == [300, 150]
 }
 
+// Another page keeps this, and this one hears nothing of it.
+fn fall_behind(tab: BrowserTab, text: Str) {
+  tab.store(:local, helpers.storage_key, text, is_heard: false)
+}
+
+fn come_back(tab: BrowserTab) { switch(tab, tab) }
+
+const one_sided_round: List<Throw> = all_in.flat_map(throw => [throw, on_grass])
+
+// What a page may be in the middle of, or about to do, when it falls behind.
+type Doing =
+  | changing_hands
+  | steady_throw
+  | young_swing
+  | counted_swing
+  | cut_swing
+  | landing
+  | thinking
+  | scoring
+  | playing_again
+
+fn Doing.set_up(self) -> BrowserTab {
+  var from = if self is :scoring | :playing_again {
+    helpers.after(one_sided_round)
+  } else {
+    kept.fresh
+  }
+
+  if self == :playing_again {
+    from.game.score_round()
+    from.game = json.decode(json.encode(from.game).replace("12", "24"))
+    from.bags = []
+  }
+
+  if self is :steady_throw | :landing | :thinking { from.hand = :steady }
+  tab = helpers.open_kept(json.encode(from))
+  if self is :landing | :thinking { tab.click("Throw") }
+  if self is :young_swing | :counted_swing | :cut_swing { Grip.finger.press(tab) }
+  if self is :counted_swing | :cut_swing { wait(500ms) }
+  if self == :thinking { wait_for_moment(() => tab.count(css(".thought")) > 0) }
+  tab
+}
+
+fn Doing.go_on(self, tab: BrowserTab) {
+  match self {
+    :changing_hands => tab.click("Steady hand")
+    :steady_throw | :scoring | :playing_again => tab.click(css("button.primary"))
+    :young_swing => {
+      wait(900ms)
+      tab.finger_up()
+    }
+    :counted_swing => tab.finger_up()
+    :cut_swing => tab.cancel_touch()
+    :landing | :thinking => {}
+  }
+}
+
+// June is behind by 7 to 5, and the player's last throw was a swing.
+fn newer_match() -> Text {
+  var newer = json.decode<Kept>(helpers.before_swings)
+  newer.hand = :swing
+  newer.last_timing = :let_go(-6)
+  newer.last_aim = Throw { ..in_hole, arc: 47 }
+  json.encode(newer)
+}
+
+test "a page that's behind drops whatever it was doing, and is left as a reload would leave it" {
+  set_time_limit(300s)
+  doing = each(Doing.all)
+  tab = doing.set_up()
+  thrown = wobbles()
+  fall_behind(tab, newer_match())
+  doing.go_on(tab)
+  wait(10s)
+  expect kept_text(tab) == newer_match() and wobbles() == thrown and scores(tab) == ["7", "5"]
+  taken_up = tab.screen()
+  tab.reload()
+  expect tab.screen() == taken_up
+}
+
+test "the next throw in a match that's taken up has the aim that was last thrown in it" {
+  tab = visit_yard()
+  tab.press_in(helpers.canvas(), "left")
+  fall_behind(tab, newer_match())
+  come_back(tab)
+  hold(tab, 900ms)
+  expect Luck.release.calls.map(call => call.args.aimed) == [Throw { ..in_hole, arc: 47 }]
+}
+
+test "a rival can be chosen from a page that's behind, whatever was kept meanwhile" {
+  set_time_limit(120s)
+  tab = visit_yard()
+  tab.click("New match")
+  tab.click(css("dialog button", text: "Steady hand"))
+  swung = json.encode(Kept { ..kept.fresh, mid_swing: in_hole })
+  fall_behind(tab, each(newer_match(), swung, "oops"))
+  tab.click("Walt")
+  for _ in 0..2 {
+    wait(5s)
+    expect tab.texts(css(".score span")) == ["You", "Walt"] and marked(tab) == "Steady hand"
+    expect scores(tab) == ["0", "0"] and tallies(tab) == untouched and wobbles() == []
+    expect tab.count(role(:alert)) == 0
+    tab.reload()
+  }
+}
+
+test "a page that finds a swing kept throws it as interrupted, and replaces what it can't read" {
+  tab = visit_yard()
+  fall_behind(tab, json.encode(Kept { ..kept.fresh, opponent: :june, mid_swing: in_hole }))
+  come_back(tab)
+  expect swing_news(tab) == ["Interrupted · 30 cm"] and wobbles() == [300]
+  fall_behind(tab, "oops")
+  come_back(tab)
+  wait(5s)
+  expect tab.count(role(:alert)) == 1 and tab.texts(css(".score span")) == ["You", "Dee"]
+  expect tallies(tab) == untouched and wobbles() == [300]
+}
+
+test "a page that isn't behind, or whose browser keeps nothing, carries on undisturbed" {
+  set_time_limit(120s)
+  tab = open_yard()
+  come_down([in_hole, on_grass])
+  keeping = each("kept", "refused", "cleared")
+  tab.set_storage_full(keeping == "refused")
+  take_turn(tab)
+  tab.type("Arc", "50")
+  if keeping == "cleared" { tab.store(:local, helpers.storage_key, none) }
+  before = tab.screen()
+  come_back(tab)
+  expect tab.screen() == before and tab.count(css(".thought.chosen")) == 1
+  tab.click("Throw")
+  expect tallies(tab)[0] == "3 this round · 3 left" and wobbles() == [120, 150, 120]
+}
+
+test "a page that's still finishing an old turn doesn't cut off the swing that another holds" {
+  set_time_limit(120s)
+  first = helpers.open_kept(json.encode(Kept { ..kept.fresh, hand: :steady }))
+  first.click("Throw")
+  wait_for_moment(() => first.count(css(".thought.chosen")) == 1)
+  first.hide()
+
+  // The first page's rival is about to throw.
+  second = visit_yard()
+  second.click("New match")
+  second.click(css("dialog button", text: "Swing"))
+  second.click("June")
+  hold(second, 900ms)
+  expect swing_news(second) == ["On the mark · 8 cm"] and wobbles() == [120, 80]
+  wait(1500ms)
+  expect swing_news(first) == ["On the mark · 8 cm"] and wobbles() == [120, 80]
+}
+
 // Every round goes to the player by twelve, so the score tells how many have been played.
 data OneSided {}
 
@@ -102,22 +252,7 @@ OneSided is Luck {
   fn whim(self) -> F64 { helpers.steady_whim }
 }
 
-// A one-sided match in which each side has thrown this many bags.
-fn one_sided_after(turns: Int) -> Kept {
-  var so_far = kept.fresh
-  for _ in 0..turns {
-    for throw in [in_hole, on_grass] {
-      so_far.bags = toss.play_out(so_far.bags, throw)
-      so_far.game.record_throw(so_far.bags.map(thrown => thrown.lie))
-    }
-  }
-
-  so_far
-}
-
-fn kept_match(tab: BrowserTab) -> Kept {
-  json.decode<Kept>(tab.stored(:local, helpers.storage_key) else panic("nothing is kept"))
-}
+fn kept_match(tab: BrowserTab) -> Kept { json.decode<Kept>(kept_text(tab)) }
 
 fn bags_counted(found: Kept) -> Int {
   8 * (found.game.score(:red) / 12) + found.game.round.lies.size
@@ -146,11 +281,10 @@ fn expect_to_show(tab: BrowserTab, found: Kept) {
 type Step = press_or_let_go | change_hands | hide | reload | wait_a_little | wait_long
 
 // A page is shown before anything is done in it. Both may be in view at once.
-test "whatever is done in two pages, the match never goes back, and no bag is thrown twice" (
-  seed: u32,
-) with Luck = OneSided {} {
+test "whatever is done in two pages, the match never goes back, and no bag is thrown twice"
+    with Luck = OneSided {} {
   set_time_limit(120s)
-  var dice = random.new(seed), before = one_sided_after(3)
+  var dice = random.new(each(0..4)), before = helpers.after(one_sided_round[..6])
   tabs = [helpers.open_kept(json.encode(before)), visit_yard()]
   var is_hidden = [false, false], is_pressed = [false, false]
   for tab in tabs { tab.resize(400, 300) }
