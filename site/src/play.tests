@@ -3,6 +3,7 @@ import ./helpers {
   SteadyHands, all_in, all_out, play_round, scores, status, come_down, dropped_at, in_hole,
   final_score, on_grass, open_yard, take_turn, tallies, wait_for_turn,
 }
+import ./throwing { Arc, Face, Spot, Throw }
 
 with test_tabs, Luck = SteadyHands {}
 
@@ -232,4 +233,26 @@ test "Space on the board scores a waiting round, and that press throws nothing" 
   tab.key_repeat("space")
   tab.key_up("space")
   expect Luck.release.calls.size == 8 and status(tab) == "You to throw"
+}
+
+fn throw_at(across: Int, along: Int, arc: Arc, face: Face) -> Throw {
+  Throw { spot: Spot { across, along }, arc, face }
+}
+
+test "bags that go over the back score nothing, beside one that hangs there and one in the hole" {
+  set_time_limit(120s)
+  tab = open_yard()
+  come_down([
+    throw_at(-28, 1197, 32, :grippy), throw_at(61, 991, 46, :grippy),
+    throw_at(18, 1106, 49, :slick), throw_at(5, 1113, 40, :grippy),
+  ])
+
+  for _ in 0..2 { take_turn(tab) }
+  for _ in 0..2 {
+    expect tallies(tab) == ["0 this round · 2 left", "4 this round · 2 left"]
+    expect tab.texts(css(".score li"))
+      == ["0 in the hole", "0 on the board", "1 in the hole", "1 on the board"]
+
+    tab.reload()
+  }
 }

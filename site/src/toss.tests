@@ -159,3 +159,9 @@ fn gap_between(one: Bag, other: Bag) -> F64 {
   gaps = one.beads.flat_map(a => other.beads.map(b => (a.position - b.position).length() - 0.03))
   gaps.min() else 1.0
 }
+
+test "a bag that's shoved over the back is removed, though it comes down near the hole" {
+  expect lies_after([
+    throw_at(48, 1151, 57, :slick), throw_at(0, 620, 45, :grippy), throw_at(54, 1082, 32, :grippy),
+  ]) == [:removed, :on_board, :on_board]
+}
