@@ -61,6 +61,14 @@ spec fn is_fair_call(call: Lie, thrown: Bag) -> Bool {
   }
 }
 
+// Some of the bag is in the hole's opening or right over it, and has yet to pass the deck.
+spec fn is_at_the_hole(thrown: Bag) -> Bool {
+  thrown.beads.any(bead => {
+    place = board.from_yard(bead.position)
+    place.z >= -board.deck_thickness and board.from_hole(place).length() < board.hole_radius
+  })
+}
+
 // `lying` has the round's earlier bags, in the order that they were thrown.
 pub fn Toss.new(lying: [Bag], throw: Throw) -> Toss {
   claim identical(result.bags[..lying.size], lying) and result.bags.size == lying.size + 1
@@ -103,6 +111,11 @@ fn step(edit bags: [Bag], seconds: F64) {
   claim keeps_calls(old bags, bags)
   claim every i, was in old bags { was.lie != :on_board or is_fair_call(bags[i].lie, bags[i]) }
   claim every thrown in bags { is_off_ground_or_out(thrown) }
+
+  // The only way to three points is down through the hole.
+  claim every i, was in old bags {
+    bags[i].lie != :in_hole or was.lie == :in_hole or is_at_the_hole(was)
+  }
 
   var contacts = contact.find_all(edit bags)
   for edit thrown in bags {

@@ -1,4 +1,5 @@
-import random
+import random { Rng }
+import ./bag { Bag, Bead }
 import ./throwing { Arc, Face, Spot }
 
 fn throw_at(across: Int, along: Int, arc: Arc, face: Face) -> Throw {
@@ -164,4 +165,45 @@ test "a bag that's shoved over the back is removed, though it comes down near th
   expect lies_after([
     throw_at(48, 1151, 57, :slick), throw_at(0, 620, 45, :grippy), throw_at(54, 1082, 32, :grippy),
   ]) == [:removed, :on_board, :on_board]
+}
+
+// A moving bag at any tilt, which is over the back of the board or is falling behind it.
+fn loose_bag(edit luck: Rng) -> Bag {
+  loop {
+    spot = Spot { across: luck.between(-120, 120), along: luck.between(900, 1320) }
+    center = board.to_yard(spot.local() + Vector { z: throwing.meters(luck.between(-200, 100)) })
+    velocity = Vector { x: luck.float() - 0.5, y: 0.5 - 2.5 * luck.float() }
+    tilt = 3.0 * luck.float()
+    beads = List.filled_by(bag.bead_count, bead => {
+      flat = bag.flat_place(bead, :slick)
+      Bead { position: center + Vector(flat.x, flat.y * tilt.cos(), flat.y * tilt.sin()), velocity }
+    })
+
+    is_clear = beads.all(bead => {
+      place = board.from_yard(bead.position)
+      place.z > 0.02 or place.y > 1.24
+    })
+
+    if is_clear { return Bag(beads) }
+  }
+}
+
+test "a bag scores three just if every bead of it went down through the hole" (seed: u32) {
+  var luck = random.new(seed)
+  var toss = Toss { bags: [loose_bag(edit luck)] }
+  var has_gone_through = List.filled(bag.bead_count, false)
+  while toss.bags[0].lie == :on_board and not toss.is_over {
+    before = toss.bags[0].beads.map(bead => board.from_yard(bead.position))
+    toss.tick()
+    for i, bead in toss.bags[0].beads {
+      place = board.from_yard(bead.position)
+      if before[i].z >= -0.01 and place.z < -0.01 {
+        has_gone_through[i] = place.x.hypot(place.y - 0.99) < 0.076
+      }
+    }
+  }
+
+  is_below = toss.bags[0].beads.all(bead => board.from_yard(bead.position).z < -0.02)
+  expect (toss.bags[0].lie == :in_hole) == (is_below and has_gone_through.all(it => it))
+  expect not is_below or toss.bags[0].lie != :on_board
 }
