@@ -1,7 +1,7 @@
 // One bag's landing, from just above the board until everything is still. Nothing here is random,
 // and nothing knows who threw, so a toss plays out alike for either side, in the rival's head and
 // in a replay.
-import ./bag { Bag }
+import ./bag { Bag, Bead }
 import ./board
 import ./contact
 import ./flight { Flight }
@@ -117,6 +117,7 @@ fn step(edit bags: [Bag], seconds: F64) {
     bags[i].lie != :in_hole or was.lie == :in_hole or is_at_the_hole(was)
   }
 
+  were_sinking = bags.map(is_sinking)
   var contacts = contact.find_all(edit bags)
   for edit thrown in bags {
     if not thrown.is_moving { continue }
@@ -134,9 +135,13 @@ fn step(edit bags: [Bag], seconds: F64) {
     for edit touch in contacts { touch.resolve(edit bags, seconds) }
   }
 
-  for edit thrown in bags {
+  for i, edit thrown in bags {
+    invariant every j in 0..i {
+      bags[j].lie != :in_hole or (old bags)[j].lie == :in_hole or were_sinking[j]
+    }
+
     if thrown.is_moving { move(edit thrown, seconds) }
-    thrown.lie = judge(thrown)
+    thrown.lie = judge(thrown, were_sinking[i])
     if thrown.is_moving and thrown.lie != :on_board { fade(edit thrown, seconds) }
   }
 }
@@ -153,20 +158,19 @@ fn fade(edit moving: Bag, seconds: F64) {
   if moving.presence == 0.0 { moving.come_to_rest() }
 }
 
-// The referee's call, which is made on every bag after every step.
-fn judge(thrown: Bag) -> Lie {
+// The referee's call, which is made on every bag after every step. A bag that falls off the back
+// can curl in under the hole, so where it is now doesn't tell how it got there.
+fn judge(thrown: Bag, was_sinking: Bool) -> Lie {
   claim if thrown.lie != :on_board { result == thrown.lie }
   claim if result == :on_board { not thrown.beads.any(bead => is_on_grass(bead.position)) }
   claim if thrown.lie == :on_board { is_fair_call(result, thrown) }
-
-  // Falling off an edge doesn't earn three, since every edge is over 20 cm from the hole's middle.
   claim if thrown.lie == :on_board and result == :in_hole {
-    board.from_hole(board.from_yard(thrown.center())).length() < 0.2
+    was_sinking and board.from_hole(board.from_yard(thrown.center())).length() < 0.2
   }
 
   if thrown.lie != :on_board { return thrown.lie }
   if thrown.beads.any(bead => is_on_grass(bead.position)) { return :removed }
-  if has_dropped_through(thrown) { :in_hole } else { :on_board }
+  if was_sinking and is_under_hole(thrown) { :in_hole } else { :on_board }
 }
 
 // Whether a landing could have left a bag like this. The lengths are generous, so that no real bag
@@ -178,16 +182,29 @@ pub fn could_be_left(thrown: Bag) -> Bool {
   })
 
   is_at_rest = not thrown.is_moving and thrown.beads.all(bead => bead.velocity == Vector {})
-  if not is_whole or not is_at_rest or judge(thrown) != thrown.lie { return false }
+  if not is_whole or not is_at_rest or judge(thrown, true) != thrown.lie { return false }
   if thrown.lie != :on_board { return 0.0 <= thrown.presence < 1.0 }
   thrown.presence == 1.0 and board.clearance(center).distance < 0.4
 }
 
 fn is_on_grass(bead: Vector) -> Bool { bead.z < bag.bead_radius + 0.001 }
 
-// The frame keeps a bag from getting under the hole by any other way.
-fn has_dropped_through(moving: Bag) -> Bool {
-  moving.beads.all(bead => board.from_yard(bead.position).z < -board.deck_thickness)
+fn is_below_deck(bead: Bead) -> Bool { board.from_yard(bead.position).z < -board.deck_thickness }
+
+// Whether some of the bag has yet to pass the deck, and all of that is within the hole's rim.
+fn is_sinking(thrown: Bag) -> Bool {
+  claim if result { is_at_the_hole(thrown) }
+
+  thrown.lie == :on_board
+    and thrown.beads.all(bead => {
+      is_below_deck(bead)
+        or board.from_hole(board.from_yard(bead.position)).length() < board.hole_radius
+    })
+    and not thrown.beads.all(is_below_deck)
+}
+
+fn is_under_hole(moving: Bag) -> Bool {
+  moving.beads.all(is_below_deck)
     and board.from_hole(board.from_yard(moving.center())).length() < 2.5 * board.hole_radius
 }
 

@@ -1,5 +1,4 @@
 import random { Rng }
-import ./bag { Bag, Bead }
 import ./throwing { Arc, Face, Spot }
 
 fn throw_at(across: Int, along: Int, arc: Arc, face: Face) -> Throw {
