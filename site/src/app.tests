@@ -203,3 +203,36 @@ test "a right click leaves the aim where it was" with test_tabs, Luck = SteadyHa
   tab.click("Throw")
   expect first_aim().spot == Spot { across: 0, along: 420 }
 }
+
+fn open_on_phone() -> BrowserTab {
+  tab = open_yard()
+  tab.resize(390, 800, pixel_ratio: 3.0)
+  tab
+}
+
+test "a second touch on the yard neither takes the aim nor ends the drag"
+    with test_tabs, Luck = SteadyHands {} {
+  set_time_limit(120s)
+  tab = open_on_phone()
+  second = each("never touches", "lifts", "stays down")
+  tab.finger_down(canvas(), 190.0, 250.0)
+  if second != "never touches" { tab.finger_down(canvas(), 20.0, 300.0, finger: 2) }
+  if second == "lifts" { tab.finger_up(finger: 2) }
+  tab.finger_move(canvas(), 205.0, 144.0)
+  tab.finger_up()
+  if second == "stays down" {
+    tab.finger_move(canvas(), 60.0, 200.0, finger: 2)
+    tab.finger_up(finger: 2)
+  }
+
+  helpers.take_turn(tab)
+  expect first_aim().spot == Spot { across: -2, along: 984 }
+
+  // A new drag aims as usual.
+  to = pixel_of(tab, -700, -100)
+  tab.finger_down(canvas(), 190.0, 250.0)
+  tab.finger_move(canvas(), to.x, to.y)
+  tab.finger_up()
+  tab.click("Throw")
+  expect Luck.release.calls[2].args.aimed.spot == Spot { across: -450, along: 0 }
+}
