@@ -1,3 +1,4 @@
+import random
 import test_tabs { BrowserTab, becomes_true, css, open_tab, wait }
 import ./helpers { SteadyHands, canvas, open_yard, pixel_of, tallies }
 import ./throwing { Face }
@@ -235,4 +236,39 @@ test "a second touch on the yard neither takes the aim nor ends the drag"
   tab.finger_up()
   tab.click("Throw")
   expect Luck.release.calls[2].args.aimed.spot == Spot { across: -450, along: 0 }
+}
+
+test "however three fingers come and go, the aim is where the last drag's own finger left it"
+    with test_tabs, Luck = SteadyHands {} {
+  set_time_limit(120s)
+  tab = open_on_phone()
+  var dice = random.new(each(0..3)), aim = Spot { across: 0, along: 420 }
+  for _ in 0..6 {
+    var down = Set<Int>(), dragging: Int? = none
+    for _ in 0..8 {
+      finger = dice.between(1, 3)
+      place = Spot { across: 100 * dice.between(-3, 3), along: 100 * dice.between(1, 11) }
+      pixel = pixel_of(tab, place.across, place.along)
+      if not down.has(finger) {
+        tab.finger_down(canvas(), pixel.x, pixel.y, finger: finger)
+        down.add(finger)
+        dragging = dragging else finger
+      } else if dice.chance(0.5) {
+        tab.finger_move(canvas(), pixel.x, pixel.y, finger: finger)
+      } else {
+        tab.finger_up(finger: finger)
+        _ = down.swap_remove(finger)
+        if dragging == finger { dragging = none }
+      }
+
+      if dragging == finger { aim = place }
+    }
+
+    if not down.is_empty() { tab.cancel_touch() }
+    tab.click("Throw")
+    thrown = Luck.release.calls[Luck.release.calls.size - 1].args.aimed.spot
+    expect (thrown.across - aim.across).abs() <= 9 and (thrown.along - aim.along).abs() <= 9
+    tab.click("New match")
+    tab.click("Dee")
+  }
 }
