@@ -33,7 +33,9 @@ claim never uses point except [drag]
 var spot = play.last_aim.spot
 var arc: Arc = play.last_aim.arc
 var face = play.last_aim.face
-var is_dragging = false
+
+// The id of the pointer that began the drag that's under way.
+var dragger: Int? = none
 
 // A match that's taken up brings the aim that was last thrown in it, as it does after a reload.
 task follow_match {
@@ -118,17 +120,28 @@ fn aim_at(across: Int, along: Int) { @spot = Spot { across, along }.nearest_aim(
 
 fn press(event: PointerEvent) {
   // Button 0 is a mouse's main one, and also the touch of a finger or a pen.
-  claim @is_dragging == (event.button == 0)
-  claim if event.button == 0 { point(event) called } else { @spot == old @spot }
+  spec is_free = old @dragger is none or old @dragger == event.id
+  claim if is_free and event.button == 0 {
+    @dragger == event.id and point(event) called
+  } else {
+    @dragger == (if is_free { none } else { old @dragger }) and @spot == old @spot
+  }
 
-  @is_dragging = event.button == 0
+  if @dragger is some(other) and other != event.id { return }
+  @dragger = if event.button == 0 { event.id } else { none }
   drag(event)
 }
 
 fn drag(event: PointerEvent) {
-  claim if not old @is_dragging { @spot == old @spot }
+  claim if old @dragger != event.id { @spot == old @spot }
 
-  if @is_dragging { point(event) }
+  if @dragger == event.id { point(event) }
+}
+
+fn end_drag(event: PointerEvent) {
+  claim @dragger == if old @dragger == event.id { none } else { old @dragger }
+
+  if @dragger == event.id { @dragger = none }
 }
 
 fn point(event: PointerEvent) {
@@ -220,8 +233,8 @@ view Board() {
     on.mount={await keep_painted(element)}
     on.pointerdown={press(event)}
     on.pointermove={drag(event)}
-    on.pointerup={@is_dragging = false}
-    on.pointercancel={@is_dragging = false}
+    on.pointerup={end_drag(event)}
+    on.pointercancel={end_drag(event)}
     on.keydown.left.prevent={aim_at(@spot.across - 20, @spot.along)}
     on.keydown.right.prevent={aim_at(@spot.across + 20, @spot.along)}
     on.keydown.up.prevent={aim_at(@spot.across, @spot.along + 20)}
