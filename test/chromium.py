@@ -113,10 +113,7 @@ class Browser:
     def open_tab(self, width=1280, height=800, density=1):
         target = self.call("Target.createTarget", url="about:blank")["targetId"]
         tab = Tab(self, self.call("Target.attachToTarget", targetId=target, flatten=True))
-        tab.call(
-            "Emulation.setDeviceMetricsOverride",
-            width=width, height=height, deviceScaleFactor=density, mobile=False,
-        )
+        tab.resize(width, height, density)
         tab.open_game()
         return tab
 
@@ -126,6 +123,12 @@ class Tab:
         self.browser = browser
         self.call = functools.partial(browser.call, session=attached["sessionId"])
         self.send = functools.partial(browser.send, session=attached["sessionId"])
+
+    def resize(self, width, height, density):
+        self.call(
+            "Emulation.setDeviceMetricsOverride",
+            width=width, height=height, deviceScaleFactor=density, mobile=False,
+        )
 
     def run(self, script):
         reply = self.call(

@@ -51,3 +51,24 @@ for width, density, hole in [(1280, 2, (491, 358)), (390, 3, (205, 144))]:
         tab.click("Throw")
         aim = tab.kept()["last_aim"]["spot"]
         expect(abs(aim["across"]) <= 9 and abs(aim["along"] - 990) <= 9, True, f"aiming at {aim}")
+
+
+def resize(tab):
+    tab.resize(760, 700, density=2)
+
+
+def throw(tab):
+    tab.click("Throw")
+
+
+# Whatever is going on, and however often it happens, the yard ends up as a new page would paint it.
+with open_browser("--disable-gpu-process-crash-limit") as browser:
+    tab = open_match(browser, 800, 1.5)
+    for before_restart in [resize, throw]:
+        before_restart(tab)
+        picture(tab)
+        restart_graphics(tab)
+        expect_soon(lambda: tab.texts("[role=status]"), ["You to throw"], "the turn")
+        after = picture(tab)
+        tab.reload()
+        expect(differences(after, picture(tab)), 0, f"wrong colors after a {before_restart.__name__}")
