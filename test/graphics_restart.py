@@ -39,8 +39,9 @@ def restart_graphics(tab):
     expect_soon(lambda: tab.run("window.isRestored"), True, "whether the canvas was restored")
 
 
-for width, density, hole in [(1280, 2, (491, 358)), (390, 3, (205, 144))]:
-    with open_browser() as browser:
+for width, density, hole in [(1280, 2, (490, 358)), (390, 3, (205, 144))]:
+    # A phone's scroll bar takes no room.
+    with open_browser("--hide-scrollbars") as browser:
         tab = open_match(browser, width, density)
         before = picture(tab)
         expect(min(before[3::4]), 255, "the least opacity of the yard")

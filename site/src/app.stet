@@ -49,6 +49,9 @@ task follow_match {
 // When the latest frame of a swing began.
 var frame_time = 0.0
 
+// A browser that restarts its graphics wipes the canvas, and its pen forgets its scale.
+var is_canvas_wiped = false
+
 live aimed = Throw { spot: @spot, arc: @arc, face: @face }
 
 live shown = Scene {
@@ -170,12 +173,18 @@ fn press_letter(event: KeyEvent) {
   if event.key is "h" | "H" { play.change_hand(play.hand.other()) }
 }
 
-// Paints a frame only when the scene or the canvas's size has changed.
+// Paints a frame only when the scene or the canvas's size has changed, or the canvas was wiped.
 fn keep_painted(canvas: HTMLCanvasElement) {
   pen = canvas.get_context("2d") else return
   var painted: Scene? = none
   var painted_size = (0.0, 0.0)
+  canvas.on_contextrestored(_ => @is_canvas_wiped = true)
   loop {
+    if @is_canvas_wiped {
+      painted_size = (0.0, 0.0)
+      @is_canvas_wiped = false
+    }
+
     (width, height) = (F64(canvas.client_width), F64(canvas.client_height))
     if width > 0.0 and height > 0.0 and (painted != @shown or painted_size != (width, height)) {
       if painted_size != (width, height) {
