@@ -209,6 +209,7 @@ view Page() {
   <main
     class="yard dark"
     on.mount={
+      grip.watch_for_keys()
       grip.watch_for_leaving()
       play.watch_for_return()
     }

@@ -37,7 +37,29 @@ pub fn ignore_repeat(event: KeyEvent) {
 }
 
 pub fn lift(event: PointerEvent) { play.let_go(:pointer(event.id), event.time_stamp) }
-pub fn lift_key(event: KeyEvent) { play.let_go(:key(event.code), event.time_stamp) }
+
+// With nothing focused, the page's handler gets a copy of a key's event, whose time is when the
+// copy was made. This is the time of the original.
+var key_lifted_at: F64? = none
+
+pub fn watch_for_keys() {
+  window.on_keyup(
+    event => if event.target?.as<HTMLBodyElement>() is not none {
+      @key_lifted_at = event.time_stamp
+    },
+    capture: true,
+  )
+}
+
+pub fn lift_key(event: KeyEvent) {
+  // Only the delay is taken from the browser's own events, since a page test has another clock.
+  var delay = 0.0
+  if @key_lifted_at.take() is some(lifted) and browser.event_of(event.handle) is some(copied) {
+    delay = copied.time_stamp - lifted
+  }
+
+  play.let_go(:key(event.code), event.time_stamp - delay)
+}
 
 // While another of its buttons is down, a mouse reports the main one's release as a move.
 pub fn slide(event: PointerEvent) {
