@@ -1,5 +1,7 @@
 # Reviews
 
+Bugs 1 to 5 below have been fixed, and README.md has the owner's answers to the questions.
+
 ## 2027-01-09, of 42c12c5
 
 ### Bugs, worst first
