@@ -135,6 +135,8 @@ fn catch_up() -> Bool {
   true
 }
 
+spec fn had_to_catch_up() -> Bool { catch_up returned true }
+
 // This doesn't follow each write, since it would cut off a swing that another page is holding.
 pub fn watch_for_return() {
   window.on_focus(_ => _ = catch_up())
@@ -207,22 +209,20 @@ pub fn play_again() {
   if not catch_up() { start(@opponent, @hand) }
 }
 
-pub fn change_hand(hand: Hand) {
-  claim catch_up returned true or set_hand(hand) called
-
-  if not catch_up() { set_hand(hand) }
-}
-
 // This is for the next press. Whatever is under way goes on as it was.
-fn set_hand(hand: Hand) {
-  claim @hand == hand
-  claim if hand != old @hand { last kept.save(saved) returned _ and saved.hand == hand }
+pub fn change_hand(hand: Hand) {
+  claim had_to_catch_up() or @hand == hand
+  claim had_to_catch_up()
+    or hand == old @hand
+    or (last kept.save(saved) returned _ and saved.hand == hand)
 
   // No score, bag or turn changes, and nothing is thrown or given a second try.
-  claim @game == old @game and identical(@bags, old @bags) and @is_busy == old @is_busy
-  claim @in_air == old @in_air and identical(@bags_before, old @bags_before)
-  claim identical(@swinging, old @swinging) and @mid_swing == old @mid_swing
-  claim @last_timing == old @last_timing and carry_on never called
+  claim carry_on never called
+  claim had_to_catch_up()
+    or (@game == old @game and identical(@bags, old @bags) and @is_busy == old @is_busy)
+  claim had_to_catch_up() or (@in_air == old @in_air and identical(@bags_before, old @bags_before))
+  claim had_to_catch_up() or (identical(@swinging, old @swinging) and @mid_swing == old @mid_swing)
+  claim had_to_catch_up() or @last_timing == old @last_timing
 
   // Nor would a reload find any of them changed.
   claim before kept.save(saved) {
@@ -232,7 +232,7 @@ fn set_hand(hand: Hand) {
       and saved.mid_swing == old @mid_swing
   }
 
-  if hand == @hand { return }
+  if catch_up() or hand == @hand { return }
   @hand = hand
   @was_too_short = false
   keep(is_move: false)
@@ -279,8 +279,7 @@ pub fn leave() {
 }
 
 fn keep_swing(held: Swing) {
-  claim catch_up returned true
-    or (last kept.save(saved) returned _ and saved.mid_swing == held.aimed)
+  claim had_to_catch_up() or (last kept.save(saved) returned _ and saved.mid_swing == held.aimed)
 
   if catch_up() { return }
   @mid_swing = held.aimed
@@ -337,7 +336,7 @@ fn clear_swing() {
 
 fn throw_bag(aimed: Throw, timing: Timing?) {
   claim carry_on.calls.size <= if old @can_throw { 1 } else { 0 }
-  claim not old @can_throw or carry_on called or catch_up returned true
+  claim not old @can_throw or carry_on called or had_to_catch_up()
   claim before carry_on(thrown, _, in_air, timed) {
     thrown == aimed
       and in_air is none
