@@ -35,7 +35,7 @@ class Site(http.server.SimpleHTTPRequestHandler):
 
 
 @contextlib.contextmanager
-def open_browser(*flags):
+def open_browser(*flags, site=Site):
     """Serves the built site, and starts a browser that has kept nothing."""
     program = os.environ.get("CHROME_PATH") or shutil.which("chromium")
     if program is None:
@@ -43,8 +43,8 @@ def open_browser(*flags):
             reason.write("Chromium wasn't found")
         sys.exit(0)
 
-    site = functools.partial(Site, directory=os.environ["SITE"])
-    with http.server.ThreadingHTTPServer(("127.0.0.1", 0), site) as server:
+    handler = functools.partial(site, directory=os.environ["SITE"])
+    with http.server.ThreadingHTTPServer(("127.0.0.1", 0), handler) as server:
         threading.Thread(target=server.serve_forever, daemon=True).start()
         with tempfile.TemporaryDirectory(ignore_cleanup_errors=True) as profile:
             command = [program, "--headless", "--no-sandbox", f"--user-data-dir={profile}", *flags]
@@ -186,3 +186,10 @@ class Tab:
 
     def click(self, text):
         self.click_at(*self.middle_of(text))
+
+    def press(self, key, key_code, **details):
+        for kind in ["keyDown", "keyUp"]:
+            self.call(
+                "Input.dispatchKeyEvent",
+                type=kind, key=key, code=key, windowsVirtualKeyCode=key_code, **details,
+            )

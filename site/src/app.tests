@@ -272,3 +272,26 @@ test "however three fingers come and go, the aim is where the last drag's own fi
     tab.click("Dee")
   }
 }
+
+test "the arrow keys stop at the edge of the aim, and come straight back from it"
+    with test_tabs, Luck = SteadyHands {} {
+  tab = open_yard()
+  for (key, presses) in [("left", 30), ("right", 1), ("up", 50), ("down", 1)] {
+    for _ in 0..presses { tab.press_in(canvas(), key) }
+  }
+
+  tab.click("Throw")
+  expect first_aim().spot == Spot { across: -430, along: 1200 }
+}
+
+test "a finger that came down beside a resting thumb doesn't aim, even once the thumb lifts"
+    with test_tabs, Luck = SteadyHands {} {
+  tab = open_on_phone()
+  tab.finger_down(canvas(), 20.0, 300.0)
+  tab.finger_down(canvas(), 190.0, 250.0, finger: 2)
+  tab.finger_up()
+  tab.finger_move(canvas(), 205.0, 144.0, finger: 2)
+  tab.finger_up(finger: 2)
+  tab.click("Throw")
+  expect first_aim().spot == Spot { across: -450, along: 0 }
+}
