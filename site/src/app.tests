@@ -1,11 +1,14 @@
 import random
 import test_tabs { BrowserTab, becomes_true, css, open_tab, wait }
-import ./helpers { SteadyHands, canvas, open_yard, pixel_of, tallies }
+import ./helpers {
+  NoWobble, canvas, open_with_steady_hand, pixel_of, take_turn, tallies, wait_for_moment,
+  wait_for_turn,
+}
 import ./throwing { Face }
 
 test "a player who throws every bag away loses the round by all that the rival has" with test_tabs {
   set_time_limit(120s)
-  tab = open_yard()
+  tab = open_with_steady_hand()
   for _ in 0..23 { tab.press_in(css("canvas"), "left") }
   for _ in 0..4 {
     expect becomes_true(60s, () => tab.is_enabled("Throw"))
@@ -20,7 +23,7 @@ test "a player who throws every bag away loses the round by all that the rival h
 }
 
 test "a new match drops the bag that's in the air" with test_tabs {
-  tab = open_yard()
+  tab = open_with_steady_hand()
   tab.click("Throw")
   expect tab.is_disabled("Throw")
   tab.click("New match")
@@ -53,8 +56,8 @@ fn is_aimed_at(across: Int, along: Int) -> Bool {
 }
 
 test "a drag aims where it ends, and the pointer then moves freely"
-    with test_tabs, Luck = SteadyHands {} {
-  tab = open_yard()
+    with test_tabs, Luck = NoWobble {} {
+  tab = open_with_steady_hand()
   point_at(tab, -200, 200)
   tab.pointer_down()
   point_at(tab, 150, 800)
@@ -64,8 +67,8 @@ test "a drag aims where it ends, and the pointer then moves freely"
   expect is_aimed_at(150, 800)
 }
 
-test "a press aims without a drag" with test_tabs, Luck = SteadyHands {} {
-  tab = open_yard()
+test "a press aims without a drag" with test_tabs, Luck = NoWobble {} {
+  tab = open_with_steady_hand()
   point_at(tab, -200, 200)
   tab.pointer_down()
   tab.pointer_up()
@@ -73,8 +76,8 @@ test "a press aims without a drag" with test_tabs, Luck = SteadyHands {} {
   expect is_aimed_at(-200, 200)
 }
 
-test "a finger aims on a phone, and doesn't scroll the page" with test_tabs, Luck = SteadyHands {} {
-  tab = open_yard()
+test "a finger aims on a phone, and doesn't scroll the page" with test_tabs, Luck = NoWobble {} {
+  tab = open_with_steady_hand()
   tab.resize(390, 600, pixel_ratio: 3.0)
   (from, to) = (pixel_of(tab, 100, 100), pixel_of(tab, -150, 900))
   tab.finger_down(canvas(), from.x, from.y)
@@ -84,13 +87,13 @@ test "a finger aims on a phone, and doesn't scroll the page" with test_tabs, Luc
   expect is_aimed_at(-150, 900)
 }
 
-test "a drag that leaves the board aims just beside it" with test_tabs, Luck = SteadyHands {} {
+test "a drag that leaves the board aims just beside it" with test_tabs, Luck = NoWobble {} {
   (across, along, nearest) = each(
     (-700, -100, Spot { across: -450, along: 0 }),
     (700, 1600, Spot { across: 450, along: 1220 }),
   )
 
-  tab = open_yard()
+  tab = open_with_steady_hand()
   point_at(tab, 0, 600)
   tab.pointer_down()
   point_at(tab, across, along)
@@ -100,8 +103,8 @@ test "a drag that leaves the board aims just beside it" with test_tabs, Luck = S
 }
 
 test "the arrow keys aim, and Space throws only in the player's turn"
-    with test_tabs, Luck = SteadyHands {} {
-  tab = open_yard()
+    with test_tabs, Luck = NoWobble {} {
+  tab = open_with_steady_hand()
   expect tab.has_text(css("aside"), "Tab to it for the arrow keys and Space.")
   for key in ["right", "right", "right", "left", "down", "down", "down", "down", "up", "space"] {
     tab.press_in(canvas(), key)
@@ -109,12 +112,12 @@ test "the arrow keys aim, and Space throws only in the player's turn"
 
   expect first_aim() == Throw { spot: Spot { across: 40, along: 360 }, arc: 36, face: :slick }
   tab.press("space")
-  helpers.wait_for_moment(() => tab.is_visible("Dee is thinking"))
+  wait_for_moment(() => tab.is_visible("Dee is thinking"))
   tab.press("space")
   expect Luck.release.calls.size == 1 and tab.is_disabled("Throw")
 }
 
-test "the bag is thrown with the chosen arc and face" with test_tabs, Luck = SteadyHands {} {
+test "the bag is thrown with the chosen arc and face" with test_tabs, Luck = NoWobble {} {
   set_time_limit(120s)
 
   // From the opening aim, only the slick face at a middling arc slides into the hole.
@@ -125,7 +128,7 @@ test "the bag is thrown with the chosen arc and face" with test_tabs, Luck = Ste
     (20, "Slick side down", Face.slick, 0),
   )
 
-  tab = open_yard()
+  tab = open_with_steady_hand()
   tab.click("Grippy side down")
   tab.click(button)
   tab.type("Arc", "{degrees}")
@@ -133,19 +136,19 @@ test "the bag is thrown with the chosen arc and face" with test_tabs, Luck = Ste
   expect tab.has_text(css("label"), "Arc: {degrees}°")
   tab.click("Throw")
   expect first_aim().arc == degrees and first_aim().face == landed_on
-  helpers.wait_for_moment(() => tab.is_visible("Dee is thinking"))
+  wait_for_moment(() => tab.is_visible("Dee is thinking"))
   expect tallies(tab)[0] == "{points} this round · 3 left"
 }
 
 test "with the page's own luck, the same throw at the edge may stay on or fall off" with test_tabs {
   set_time_limit(120s)
-  tab = open_yard()
+  tab = open_with_steady_hand()
   tab.click("Grippy side down")
   for _ in 0..15 { tab.press_in(canvas(), "right") }
   var outcomes = Set<Text>()
   for _ in 0..12 {
     tab.click("Throw")
-    helpers.wait_for_moment(() => tab.is_visible("Dee is thinking"))
+    wait_for_moment(() => tab.is_visible("Dee is thinking"))
     outcomes.add(tallies(tab)[0])
     if outcomes.size == 2 { break }
     tab.click("New match")
@@ -155,34 +158,34 @@ test "with the page's own luck, the same throw at the edge may stay on or fall o
   expect outcomes.has("0 this round · 3 left") and outcomes.has("1 this round · 3 left")
 }
 
-test "Enter on Throw throws again in the player's next turn" with test_tabs, Luck = SteadyHands {} {
+test "Enter on Throw throws again in the player's next turn" with test_tabs, Luck = NoWobble {} {
   set_time_limit(120s)
-  tab = open_yard()
+  tab = open_with_steady_hand()
   tab.press_in("Throw", "enter")
 
   // The button keeps the focus while the bag is in the air, but does nothing.
   tab.press("enter")
   expect tab.is_focused("Throw") and tab.is_disabled("Throw") and Luck.release.calls.size == 1
-  helpers.wait_for_turn(tab)
+  wait_for_turn(tab)
   tab.press("enter")
   expect Luck.release.calls.size == 3
 }
 
-test "holding Space throws one bag" with test_tabs, Luck = SteadyHands {} {
+test "holding Space throws one bag" with test_tabs, Luck = NoWobble {} {
   set_time_limit(120s)
-  tab = open_yard()
+  tab = open_with_steady_hand()
   tab.focus(canvas())
   tab.key_down("space")
-  helpers.wait_for_turn(tab)
+  wait_for_turn(tab)
   tab.key_repeat("space")
   expect tallies(tab)[0] == "3 this round · 3 left" and Luck.release.calls.size == 2
 }
 
 test "a held key throws once and aims again and again, wherever it works"
-    with test_tabs, Luck = SteadyHands {} {
+    with test_tabs, Luck = NoWobble {} {
   set_time_limit(120s)
   (target, key) = each((canvas(), "space"), ("Throw", "space"), ("Throw", "enter"))
-  tab = open_yard()
+  tab = open_with_steady_hand()
   tab.focus(canvas())
   tab.key_down("right")
   for _ in 0..2 { tab.key_repeat("right") }
@@ -190,31 +193,31 @@ test "a held key throws once and aims again and again, wherever it works"
 
   tab.focus(target)
   tab.key_down(key)
-  helpers.wait_for_turn(tab)
+  wait_for_turn(tab)
   tab.key_repeat(key)
   tab.key_up(key)
   players = Luck.release.calls.filter(call => call.args.wobble == swing.steady_wobble)
   expect players.map(call => call.args.aimed.spot.across) == [60]
 }
 
-test "a right click leaves the aim where it was" with test_tabs, Luck = SteadyHands {} {
-  tab = open_yard()
+test "a right click leaves the aim where it was" with test_tabs, Luck = NoWobble {} {
+  tab = open_with_steady_hand()
   point_at(tab, -200, 800)
   tab.right_click(canvas())
   tab.click("Throw")
   expect first_aim().spot == Spot { across: 0, along: 420 }
 }
 
-fn open_on_phone() -> BrowserTab {
-  tab = open_yard()
+fn open_phone_with_steady_hand() -> BrowserTab {
+  tab = open_with_steady_hand()
   tab.resize(390, 800, pixel_ratio: 3.0)
   tab
 }
 
 test "a second touch on the yard neither takes the aim nor ends the drag"
-    with test_tabs, Luck = SteadyHands {} {
+    with test_tabs, Luck = NoWobble {} {
   set_time_limit(120s)
-  tab = open_on_phone()
+  tab = open_phone_with_steady_hand()
   second = each("never touches", "lifts", "stays down")
   tab.finger_down(canvas(), 190.0, 250.0)
   if second != "never touches" { tab.finger_down(canvas(), 20.0, 300.0, finger: 2) }
@@ -226,7 +229,7 @@ test "a second touch on the yard neither takes the aim nor ends the drag"
     tab.finger_up(finger: 2)
   }
 
-  helpers.take_turn(tab)
+  take_turn(tab)
   expect first_aim().spot == Spot { across: -2, along: 984 }
 
   // A new drag aims as usual.
@@ -239,9 +242,9 @@ test "a second touch on the yard neither takes the aim nor ends the drag"
 }
 
 test "however three fingers come and go, the aim is where the last drag's own finger left it"
-    with test_tabs, Luck = SteadyHands {} {
+    with test_tabs, Luck = NoWobble {} {
   set_time_limit(120s)
-  tab = open_on_phone()
+  tab = open_phone_with_steady_hand()
   var dice = random.new(each(0..3)), aim = Spot { across: 0, along: 420 }
   for _ in 0..6 {
     var down = Set<Int>(), dragging: Int? = none
@@ -274,8 +277,8 @@ test "however three fingers come and go, the aim is where the last drag's own fi
 }
 
 test "the arrow keys stop at the edge of the aim, and come straight back from it"
-    with test_tabs, Luck = SteadyHands {} {
-  tab = open_yard()
+    with test_tabs, Luck = NoWobble {} {
+  tab = open_with_steady_hand()
   for (key, presses) in [("left", 30), ("right", 1), ("up", 50), ("down", 1)] {
     for _ in 0..presses { tab.press_in(canvas(), key) }
   }
@@ -285,8 +288,8 @@ test "the arrow keys stop at the edge of the aim, and come straight back from it
 }
 
 test "a finger that came down beside a resting thumb doesn't aim, even once the thumb lifts"
-    with test_tabs, Luck = SteadyHands {} {
-  tab = open_on_phone()
+    with test_tabs, Luck = NoWobble {} {
+  tab = open_phone_with_steady_hand()
   tab.finger_down(canvas(), 20.0, 300.0)
   tab.finger_down(canvas(), 190.0, 250.0, finger: 2)
   tab.finger_up()

@@ -1,18 +1,20 @@
 import json
 import test_tabs { BrowserTab, css, wait }
 import ./helpers {
-  Grip, SteadyHands, advice, canvas, come_down, hold, in_hole, on_grass, scores, status, swing_news,
-  tallies, untouched, visit_yard, wait_for_moment, wait_for_turn, wobbles,
+  Grip, NoWobble, advice, blank_phone, canvas, come_down, final_score, hold, in_hole, on_grass,
+  open_same_match, open_stored, open_with_swing, open_with_swing_before_last_bag, says_to_hold,
+  scores, status, storage_key, swing_news, tallies, untouched, wait_for_moment, wait_for_turn,
+  wobbles,
 }
 import ./luck { Luck }
 import ./throwing { Spot }
 import ./kept
 
-with test_tabs, Luck = SteadyHands {}
+with test_tabs, Luck = NoWobble {}
 
 test "a first visit swings, and the rival's wobble is its own" {
   set_time_limit(120s)
-  tab = visit_yard()
+  tab = open_with_swing()
   expect tab.has_text(css("aside"), "Hold Throw to swing, and let go on the meter's mark.")
   expect tab.has_text(css("aside"), "at 900 ms, earns 8 cm, and each 10 ms early or late adds 1")
   expect tab.has_text(css("aside"), "held for 1,500 ms, the bag goes within 30 cm.")
@@ -25,7 +27,7 @@ test "a first visit swings, and the rival's wobble is its own" {
 test "a hold earns the same by any grip, at two frames a second" {
   set_time_limit(120s)
   grip = each(Grip.all)
-  tab = visit_yard()
+  tab = open_with_swing()
   for (time, line, wobble) in [
     (200ms, "700 ms early · 30 cm", 300),
     (840ms, "60 ms early · 14 cm", 140),
@@ -46,7 +48,7 @@ test "a hold earns the same by any grip, at two frames a second" {
 test "a short press throws nothing, and leaves the last swing's line" {
   set_time_limit(120s)
   grip = each(Grip.all)
-  tab = visit_yard()
+  tab = open_with_swing()
   hold(tab, 199ms, grip: grip)
   wait(3s)
   expect swing_news(tab) == [advice] and tallies(tab) == untouched and wobbles() == []
@@ -61,7 +63,7 @@ test "a short press throws nothing, and leaves the last swing's line" {
 test "a bag that's held too long goes by itself, and letting go doesn't then score the round" {
   set_time_limit(300s)
   grip = each(Grip.all)
-  tab = helpers.open_before_last_bag()
+  tab = open_with_swing_before_last_bag()
   grip.press(tab)
   wait(1499ms)
   expect wobbles() == []
@@ -76,7 +78,7 @@ test "a bag that's held too long goes by itself, and letting go doesn't then sco
 }
 
 test "the aim, the arc and the face are fixed as the swing begins" {
-  tab = visit_yard()
+  tab = open_with_swing()
   Grip.space_on_board.press(tab)
   wait(300ms)
   tab.press("right")
@@ -89,7 +91,7 @@ test "the aim, the arc and the face are fixed as the swing begins" {
 }
 
 test "sliding off the button doesn't end a swing, and nor does it scroll" {
-  tab = visit_yard()
+  tab = open_with_swing()
   tab.resize(390, 600)
   grip = each(Grip.mouse, Grip.finger)
   grip.press(tab)
@@ -109,7 +111,7 @@ test "sliding off the button doesn't end a swing, and nor does it scroll" {
 test "other keys and fingers neither end a swing nor start another" {
   set_time_limit(120s)
   grip = each(Grip.all)
-  tab = visit_yard()
+  tab = open_with_swing()
   grip.press(tab)
   wait(100ms)
   for other in Grip.all {
@@ -131,7 +133,7 @@ test "other keys and fingers neither end a swing nor start another" {
 }
 
 test "a right click doesn't swing" {
-  tab = visit_yard()
+  tab = open_with_swing()
   tab.right_click("Throw")
   wait(2s)
   expect wobbles() == [] and swing_news(tab) == []
@@ -140,7 +142,7 @@ test "a right click doesn't swing" {
 test "a press that began in the rival's turn never becomes a swing" {
   set_time_limit(120s)
   grip = each(Grip.all)
-  tab = visit_yard()
+  tab = open_with_swing()
   hold(tab, 900ms)
   wait_for_moment(() => status(tab) == "Dee is thinking")
   grip.press(tab)
@@ -154,7 +156,7 @@ test "a press that began in the rival's turn never becomes a swing" {
 }
 
 test "a new match drops a swing" {
-  tab = visit_yard()
+  tab = open_with_swing()
   Grip.space.press(tab)
   wait(500ms)
   tab.click("New match")
@@ -168,7 +170,7 @@ test "a new match drops a swing" {
 
 test "a match is won by swinging, and no press that scores or starts a match swings" {
   set_time_limit(300s)
-  tab = visit_yard()
+  tab = open_with_swing()
   for _ in 0..2 {
     for _ in 0..4 {
       come_down([in_hole, on_grass])
@@ -176,22 +178,22 @@ test "a match is won by swinging, and no press that scores or starts a match swi
       wait_for_turn(tab)
     }
 
-    expect tab.is_visible("Score the round") and not helpers.says_to_hold(tab)
+    expect tab.is_visible("Score the round") and not says_to_hold(tab)
     tab.key_down("space")
     expect_no_swing(tab, :space_on_board)
   }
 
   for _ in 0..2 {
-    expect helpers.final_score(tab) == ["You won", "24 to 0"]
-    expect swing_news(tab) == ["On the mark · 8 cm"] and not helpers.says_to_hold(tab)
+    expect final_score(tab) == ["You won", "24 to 0"]
+    expect swing_news(tab) == ["On the mark · 8 cm"] and not says_to_hold(tab)
     tab.reload()
   }
 
   tab.focus("Play again")
   tab.key_down("enter")
   expect_no_swing(tab, :enter)
-  expect helpers.final_score(tab) == [] and swing_news(tab) == [] and scores(tab) == ["0", "0"]
-  expect helpers.says_to_hold(tab)
+  expect final_score(tab) == [] and swing_news(tab) == [] and scores(tab) == ["0", "0"]
+  expect says_to_hold(tab)
   hold(tab, 840ms)
   expect wobbles().last() == 140
 }
@@ -221,11 +223,11 @@ fn Cut.happen(self, tab: BrowserTab) -> BrowserTab {
     }
     :crash => {
       // The next page gets what was kept before this one knew that it was going.
-      before = tab.stored(:local, helpers.storage_key) else json.encode(kept.fresh)
+      before = tab.stored(:local, storage_key) else json.encode(kept.fresh)
       tab.click("New match")
       tab.click("Dee")
       tab.close()
-      return helpers.open_kept(before)
+      return open_stored(before)
     }
   }
 
@@ -235,7 +237,7 @@ fn Cut.happen(self, tab: BrowserTab) -> BrowserTab {
 test "a swing that counts is thrown once, as it was aimed, however it's cut off" {
   set_time_limit(300s)
   (cut, time) = (each(Cut.all), each(200ms, 500ms, 900ms))
-  first = visit_yard()
+  first = open_with_swing()
   first.press_in(canvas(), "right")
   first.type("Arc", "47")
   first.click("Grippy side down")
@@ -256,7 +258,7 @@ test "a swing that counts is thrown once, as it was aimed, however it's cut off"
 
 test "a swing that's cut off before it counts is forgotten" {
   set_time_limit(120s)
-  first = visit_yard()
+  first = open_with_swing()
   Grip.finger.press(first)
   wait(199ms)
   tab = each(Cut.all).happen(first)
@@ -265,7 +267,7 @@ test "a swing that's cut off before it counts is forgotten" {
 }
 
 test "a cancelled touch doesn't end a swing that a key holds" {
-  tab = visit_yard()
+  tab = open_with_swing()
   Grip.space.press(tab)
   Grip.finger.press(tab)
   wait(500ms)
@@ -277,7 +279,7 @@ test "a cancelled touch doesn't end a swing that a key holds" {
 
 test "a line outlasts a reload in flight, and stays until the next throw" {
   set_time_limit(120s)
-  tab = visit_yard()
+  tab = open_with_swing()
   come_down([in_hole, on_grass])
   hold(tab, 840ms)
   wait(500ms)
@@ -294,7 +296,7 @@ test "a line outlasts a reload in flight, and stays until the next throw" {
 }
 
 test "if two tabs swing at once, one bag is thrown, and both then show it" {
-  (one, other) = (visit_yard(), visit_yard())
+  (one, other) = (open_with_swing(), open_same_match())
   for tab in [one, other] { Grip.space.press(tab) }
   wait(840ms)
   Grip.space.release(one)
@@ -307,10 +309,8 @@ test "if two tabs swing at once, one bag is thrown, and both then show it" {
 }
 
 test "on a phone the yard, Throw and the switch are on the first screen, even under a notice" {
-  tab = test_tabs.open_blank_tab()
-  tab.add_touch_screen()
-  tab.resize(390, 800, pixel_ratio: 3.0)
-  if each(false, true) { tab.store(:local, helpers.storage_key, "oops") }
+  tab = blank_phone()
+  if each(false, true) { tab.store(:local, storage_key, "oops") }
   tab.visit("/")
   expect tab.bounding_box(canvas()).y == 0.0
   for button in ["Throw", "Swing", "Steady hand"] {

@@ -1,17 +1,18 @@
 // Changing hands in the middle of a match.
 import test_tabs { BrowserTab, css, role, wait }
 import ./helpers {
-  Grip, SteadyHands, advice, all_in, all_out, canvas, come_down, dropped_at, hold, in_hole,
-  kept_text, marked, on_grass, open_yard, play_round, says_to_hold, scores, status, swing_news,
-  take_turn, tallies, visit_yard, wait_for_moment, wait_for_turn, wobbles,
+  Grip, NoWobble, advice, all_in, all_out, before_swings, canvas, come_down, dropped_at,
+  final_score, hold, in_hole, kept_text, marked, on_grass, open_stored, open_with_steady_hand,
+  open_with_swing, play_round, says_to_hold, scores, status, swing_news, take_turn, tallies,
+  wait_for_moment, wait_for_turn, wobbles,
 }
 import ./luck { Luck }
 
-with test_tabs, Luck = SteadyHands {}
+with test_tabs, Luck = NoWobble {}
 
 test "a first visit marks Swing, and with Steady hand one click throws" {
   set_time_limit(120s)
-  tab = visit_yard()
+  tab = open_with_swing()
   expect marked(tab) == "Swing" and tab.has_text(css("aside"), "choose Steady hand on the switch")
   tab.click("Steady hand")
   expect marked(tab) == "Steady hand" and not says_to_hold(tab)
@@ -22,11 +23,11 @@ test "a first visit marks Swing, and with Steady hand one click throws" {
 
 test "a match from before there were swings changes hands where it stands" {
   set_time_limit(120s)
-  tab = helpers.open_kept(helpers.before_swings)
+  tab = open_stored(before_swings)
   expect marked(tab) == "Steady hand"
   tab.click("Swing")
   expect scores(tab) == ["7", "5"] and tallies(tab) == List.filled(2, "1 this round · 3 left")
-  expect kept_text(tab).starts_with(helpers.before_swings.cut_text(`,"last_aim"`).0)
+  expect kept_text(tab).starts_with(before_swings.cut_text(`,"last_aim"`).0)
   expect status(tab) == "You to throw"
 
   hold(tab, 100ms)
@@ -43,7 +44,7 @@ test "a match from before there were swings changes hands where it stands" {
 
 test "the rival throws one bag, with its own wobble, if hands change while it thinks" {
   set_time_limit(120s)
-  tab = open_yard()
+  tab = open_with_steady_hand()
   tab.click("Throw")
   wait_for_moment(() => status(tab) == "Dee is thinking")
   tab.click("Swing")
@@ -56,7 +57,7 @@ test "the rival throws one bag, with its own wobble, if hands change while it th
 
 test "the choice lasts through a reload and Play again, and New match starts at it" {
   set_time_limit(300s)
-  tab = visit_yard()
+  tab = open_with_swing()
   tab.click("New match")
   tab.click("Walt")
   tab.click("Steady hand")
@@ -71,7 +72,7 @@ test "the choice lasts through a reload and Play again, and New match starts at 
   }
 
   tab.click("Swing")
-  expect helpers.final_score(tab) == ["You won", "24 to 0"] and not says_to_hold(tab)
+  expect final_score(tab) == ["You won", "24 to 0"] and not says_to_hold(tab)
   tab.click("Play again")
   expect marked(tab) == "Swing" and tab.texts(css(".score span")) == ["You", "Walt"]
   hold(tab, 900ms)
@@ -80,7 +81,7 @@ test "the choice lasts through a reload and Play again, and New match starts at 
 
 test "a round still waits to be scored after a change of hands" {
   set_time_limit(120s)
-  tab = open_yard()
+  tab = open_with_steady_hand()
   play_round(tab, all_in, all_out)
   tab.click("Swing")
   wait(2s)
@@ -91,7 +92,7 @@ test "a round still waits to be scored after a change of hands" {
 
 test "a change of hands keeps nothing else differently, at any moment of either side's throw" {
   set_time_limit(120s)
-  tab = visit_yard()
+  tab = open_with_swing()
   come_down([dropped_at(0, 820), dropped_at(10, 760)])
   hold(tab, 840ms)
   var seen = Set<Text>()
@@ -110,7 +111,7 @@ test "a change of hands keeps nothing else differently, at any moment of either 
 
 test "a change of hands and a reload give neither side's moving bag a second try" {
   set_time_limit(120s)
-  tab = visit_yard()
+  tab = open_with_swing()
   come_down([in_hole, on_grass])
   hold(tab, 840ms)
   for (moving, hand) in [("Your bag is moving", "Steady hand"), ("Dee's bag is moving", "Swing")] {
@@ -128,7 +129,7 @@ test "a change of hands and a reload give neither side's moving bag a second try
 }
 
 test "a change of hands leaves the notice of an unreadable match" {
-  tab = helpers.open_kept("oops")
+  tab = open_stored("oops")
   tab.click("Steady hand")
   expect tab.count(role(:alert)) == 1
   tab.click("Throw")
@@ -144,7 +145,7 @@ fn steady_during(tab: BrowserTab, grip: Grip) {
 test "a swing outlasts a change of hands, and no steady press takes its place" {
   set_time_limit(300s)
   (grip, time) = (each(Grip.all), each(100ms, 500ms))
-  tab = visit_yard()
+  tab = open_with_swing()
   grip.press(tab)
   wait(time)
   steady_during(tab, grip)
@@ -163,7 +164,7 @@ test "a swing outlasts a change of hands, and no steady press takes its place" {
 test "a short press throws nothing and gives no advice, if Steady hand is chosen during it" {
   set_time_limit(120s)
   grip = each(Grip.all)
-  tab = visit_yard()
+  tab = open_with_swing()
   grip.press(tab)
   wait(100ms)
   steady_during(tab, grip)
@@ -177,7 +178,7 @@ test "a short press throws nothing and gives no advice, if Steady hand is chosen
 test "letting go of a swing that was held too long isn't a steady throw in the next turn" {
   set_time_limit(300s)
   grip = each(Grip.all)
-  tab = visit_yard()
+  tab = open_with_swing()
   grip.press(tab)
   wait(500ms)
   steady_during(tab, grip)
@@ -193,7 +194,7 @@ test "letting go of a swing that was held too long isn't a steady throw in the n
 
 test "a change of hands and a reload don't trade a swing for a steady throw" {
   set_time_limit(120s)
-  tab = visit_yard()
+  tab = open_with_swing()
   time = each(100ms, 500ms)
   Grip.space.press(tab)
   wait(time)
@@ -207,7 +208,7 @@ test "a change of hands and a reload don't trade a swing for a steady throw" {
 }
 
 test "a press that began with Steady hand throws nothing once Swing is chosen" {
-  tab = open_yard()
+  tab = open_with_steady_hand()
   Grip.mouse.press(tab)
   tab.press_in("Swing", "enter")
   wait(900ms)
@@ -217,7 +218,7 @@ test "a press that began with Steady hand throws nothing once Swing is chosen" {
 }
 
 test "a second finger changes hands while the first holds a swing" {
-  tab = visit_yard()
+  tab = open_with_swing()
   Grip.finger.press(tab)
   wait(500ms)
   tab.finger_down("Steady hand", 20.0, 10.0, finger: 2)
@@ -230,7 +231,7 @@ test "a second finger changes hands while the first holds a swing" {
 
 test "holding H changes hands once, and the line stays until the steady throw" {
   set_time_limit(120s)
-  tab = visit_yard()
+  tab = open_with_swing()
   expect tab.has_text(css("aside"), "H there changes hands.")
   hold(tab, 965ms)
   wait_for_turn(tab)
@@ -249,7 +250,7 @@ test "holding H changes hands once, and the line stays until the steady throw" {
 }
 
 test "H changes hands either way, in either case, and only on the board" {
-  tab = visit_yard()
+  tab = open_with_swing()
   for (key, hand) in [("h", "Steady hand"), ("shift+h", "Swing")] {
     tab.press_in(canvas(), key)
     expect marked(tab) == hand
@@ -265,7 +266,7 @@ test "H changes hands either way, in either case, and only on the board" {
 }
 
 test "H doesn't end a swing that Space holds on the board" {
-  tab = visit_yard()
+  tab = open_with_swing()
   Grip.space_on_board.press(tab)
   for hand in ["Steady hand", "Swing", "Steady hand"] {
     wait(300ms)

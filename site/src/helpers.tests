@@ -1,6 +1,6 @@
 // What the page tests share.
 import json
-import test_tabs { BrowserTab, becomes_true, css, open_blank_tab, open_tab, role, wait }
+import test_tabs { BrowserTab, becomes_true, css, open_blank_tab, role, wait }
 import ./board
 import ./camera { Lens, Pixel }
 import ./kept { Kept }
@@ -11,13 +11,13 @@ import ./toss
 import ./vector { Vector }
 
 // Every throw is true, unless the test says where it comes down with `come_down`.
-pub data SteadyHands {}
+pub data NoWobble {}
 
-pub const steady_whim = 0.3
+pub const fixed_whim = 0.3
 
-pub SteadyHands is Luck {
+pub NoWobble is Luck {
   fn release(self, aimed: Throw, _wobble: Wobble) -> Throw { aimed }
-  fn whim(self) -> F64 { steady_whim }
+  fn whim(self) -> F64 { fixed_whim }
 }
 
 pub const in_hole = Throw { spot: Spot { across: 0, along: 990 }, arc: 58, face: :grippy }
@@ -40,21 +40,34 @@ pub fn kept_text(tab: BrowserTab) -> Text {
 }
 
 // Every frame has to be painted, so a match is much quicker with few of them.
-pub fn visit_yard() -> BrowserTab {
-  tab = open_tab("/")
+pub fn load_page(tab: BrowserTab) -> BrowserTab {
+  tab.visit("/")
   tab.set_frame_rate(2)
   tab
 }
 
-// Opens the match that's kept, or else a new one with Steady hand, so that a click throws.
-pub fn open_yard() -> BrowserTab {
-  tab = open_blank_tab()
-  if tab.stored(:local, storage_key) is none {
-    tab.store(:local, storage_key, json.encode(Kept { ..kept.fresh, hand: :steady }))
-  }
+// A first visit, to a browser that has kept nothing.
+pub fn open_with_swing() -> BrowserTab { open_stored(none) }
 
-  tab.visit("/")
-  tab.set_frame_rate(2)
+// A new match in which one click throws.
+pub fn open_with_steady_hand() -> BrowserTab { open_match(Kept { ..kept.fresh, hand: :steady }) }
+
+pub fn open_match(so_far: Kept) -> BrowserTab { open_stored(json.encode(so_far)) }
+
+pub fn open_stored(text: Text?) -> BrowserTab {
+  tab = open_blank_tab()
+  tab.store(:local, storage_key, text)
+  load_page(tab)
+}
+
+// Another tab, which has the match and the hand that the earlier ones left.
+pub fn open_same_match() -> BrowserTab { load_page(open_blank_tab()) }
+
+// A phone with a touch screen, which has yet to load the page.
+pub fn blank_phone() -> BrowserTab {
+  tab = open_blank_tab()
+  tab.add_touch_screen()
+  tab.resize(390, 800, pixel_ratio: 3.0)
   tab
 }
 
@@ -159,7 +172,7 @@ pub fn wait_for_moment(is_reached: fn() -> Bool) {
 }
 
 // A first round in which these bags have been thrown.
-pub fn after(throws: [Throw]) -> Kept {
+pub fn match_after(throws: [Throw]) -> Kept {
   var so_far = kept.fresh
   for throw in throws {
     so_far.bags = toss.play_out(so_far.bags, throw)
@@ -169,8 +182,8 @@ pub fn after(throws: [Throw]) -> Kept {
   so_far
 }
 
-// A match with swings, in which Dee threw first and the round's last bag is the player's.
-pub fn open_before_last_bag() -> BrowserTab {
+// Dee threw first and the round's last bag is the player's.
+pub fn open_with_swing_before_last_bag() -> BrowserTab {
   var match_so_far = kept.fresh
   for _ in 0..4 {
     for lie in [Lie.removed, Lie.in_hole] {
@@ -184,16 +197,8 @@ pub fn open_before_last_bag() -> BrowserTab {
     match_so_far.game.record_throw(match_so_far.bags.map(thrown => thrown.lie))
   }
 
-  open_kept(json.encode(match_so_far))
+  open_match(match_so_far)
 }
 
 // The page wrote this before it had swings. Each side has a bag on the board.
 pub const before_swings: Str = embed "kept_before_swings.json"
-
-pub fn open_kept(text: Str) -> BrowserTab {
-  tab = open_blank_tab()
-  tab.store(:local, storage_key, text)
-  tab.visit("/")
-  tab.set_frame_rate(2)
-  tab
-}

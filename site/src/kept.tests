@@ -1,4 +1,4 @@
-import ./helpers { after, dropped_at, in_hole, on_grass }
+import ./helpers { dropped_at, in_hole, match_after, on_grass }
 import ./vector { Vector }
 
 const hanger = dropped_at(0, 890)
@@ -6,12 +6,12 @@ const hanger = dropped_at(0, 890)
 test "a match reads back as it was, wherever its bags are" {
   count = each(0..=8)
   throws = [in_hole, on_grass, hanger, in_hole] + List.filled(4, dropped_at(20, 700))
-  kept = after(throws[..count])
+  kept = match_after(throws[..count])
   expect read(json.encode(kept)) == kept
 }
 
 test "text that isn't a match isn't read" {
-  whole = json.encode(after([hanger]))
+  whole = json.encode(match_after([hanger]))
   expect read(each("", `{oops`, `{}`, "null", "[]", whole.first_bytes(whole.size - 1))) is none
 }
 
@@ -29,7 +29,7 @@ test "a rival, a goal or an aim that the page doesn't offer isn't read" {
 
 // Whether a match is read with these scores, this side throwing first and this many bags thrown.
 fn is_read_at(red: Int, blue: Int, first: Str, thrown: Int) -> Bool {
-  text = json.encode(after(List.filled(thrown, on_grass)))
+  text = json.encode(match_after(List.filled(thrown, on_grass)))
     .replace(`"red_score":0`, `"red_score":` + "{red}")
     .replace(`"blue_score":0`, `"blue_score":` + "{blue}")
     .replace(`"first":"red"`, `"first":` + json.quote(first))
@@ -57,7 +57,7 @@ fn shift(edit thrown: Bag, by: Vector) {
 }
 
 test "bags that no landing could have left, or that aren't the round's, aren't read" {
-  var kept = after([dropped_at(0, 100), on_grass])
+  var kept = match_after([dropped_at(0, 100), on_grass])
   expect read(json.encode(kept)) == kept
   match each(Damage.all) {
     :lost => kept.bags.truncate(1)
@@ -84,14 +84,14 @@ test "a bag is read as in the air only in someone's turn, and bound for somewher
     (0, Spot { across: Int.min_value(), along: Int.max_value() }, false),
   )
 
-  kept = Kept { ..after(List.filled(thrown, on_grass)), in_air: Throw { ..on_grass, spot } }
+  kept = Kept { ..match_after(List.filled(thrown, on_grass)), in_air: Throw { ..on_grass, spot } }
   expect read(json.encode(kept)) == if is_read { some(kept) } else { none }
 }
 
 test "a throw at the very end of that reach comes down, and leaves a match that's read" {
   spot = Spot { across: each(-1450, 1450), along: each(-1000, 2220) }
   throw = Throw { spot, arc: each(20, 60), face: :slick }
-  expect Kept { ..fresh, in_air: throw }.is_possible() and after([throw]).is_possible()
+  expect Kept { ..fresh, in_air: throw }.is_possible() and match_after([throw]).is_possible()
 }
 
 test "a swing is read only in the player's turn, with either hand and no bag in the air" {
@@ -102,8 +102,8 @@ test "a swing is read only in the player's turn, with either hand and no bag in 
       each(
         Kept { ..swung, in_air: hanger },
         Kept { ..swung, mid_swing: on_grass },
-        Kept { ..after([on_grass]), mid_swing: hanger },
-        Kept { ..after(List.filled(8, on_grass)), mid_swing: hanger },
+        Kept { ..match_after([on_grass]), mid_swing: hanger },
+        Kept { ..match_after(List.filled(8, on_grass)), mid_swing: hanger },
       )
     )
   ) is none

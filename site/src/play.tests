@@ -1,16 +1,17 @@
 import test_tabs { BrowserTab, css, wait }
 import ./helpers {
-  SteadyHands, all_in, all_out, play_round, scores, status, come_down, dropped_at, in_hole,
-  final_score, on_grass, open_yard, take_turn, tallies, wait_for_turn,
+  NoWobble, all_in, all_out, canvas, come_down, dropped_at, final_score, fixed_whim, in_hole,
+  on_grass, open_with_steady_hand, play_round, scores, status, take_turn, tallies, wait_for_moment,
+  wait_for_turn, wobbles,
 }
 import ./throwing { Arc, Face, Spot, Throw }
 
-with test_tabs, Luck = SteadyHands {}
+with test_tabs, Luck = NoWobble {}
 
 test "each side throws with the wobble that the page states for it" {
   set_time_limit(120s)
   (name, centimeters) = each(("Walt", 26), ("Dee", 15), ("June", 8))
-  tab = open_yard()
+  tab = open_with_steady_hand()
   tab.click("New match")
   expect tab.count(css("dialog small"), showing: "Wobbles up to {centimeters} cm.") == 1
   tab.click(name)
@@ -22,7 +23,7 @@ test "each side throws with the wobble that the page states for it" {
 
 test "a bag lands where its wobble takes it, and not where it was aimed" {
   set_time_limit(120s)
-  tab = open_yard()
+  tab = open_with_steady_hand()
   come_down([on_grass, on_grass])
   take_turn(tab)
   expect tallies(tab) == ["0 this round · 3 left", "0 this round · 3 left"]
@@ -36,14 +37,14 @@ test "a bag lands where its wobble takes it, and not where it was aimed" {
 test "the rival throws the plan that the panel marks, which is the one that it rates highest" {
   set_time_limit(120s)
   blocker = dropped_at(0, 820)
-  tab = open_yard()
+  tab = open_with_steady_hand()
   tab.click("New match")
   tab.click("June")
   come_down([blocker])
   take_turn(tab)
 
   lying = toss.play_out([], blocker)
-  rated = rival.plans(lying).map(idea => rival.imagine(lying, idea, 80, helpers.steady_whim))
+  rated = rival.plans(lying).map(idea => rival.imagine(lying, idea, 80, fixed_whim))
   expect tab.texts(css(".thought span:first-child")) == [
     "Slide it in, up the middle", "Block, near the hole", "Block, down the lane",
     "Over the top, at the hole", "Push, gently", "Push, hard",
@@ -59,7 +60,7 @@ test "the rival throws the plan that the panel marks, which is the one that it r
 
 test "the player wins at 21 and not at 20, and can then play again" {
   set_time_limit(300s)
-  tab = open_yard()
+  tab = open_with_steady_hand()
   expect status(tab) == "You to throw" and tab.is_visible("· first to 21")
   play_round(tab, all_in, all_out)
   expect status(tab) == "You took the round by 12" and scores(tab) == ["0", "0"]
@@ -75,7 +76,7 @@ test "the player wins at 21 and not at 20, and can then play again" {
   tab.click("Score the round")
   expect scores(tab) == ["21", "0"] and status(tab) == "You won the match!"
   expect final_score(tab) == ["You won", "21 to 0"]
-  (banner, yard) = (tab.bounding_box(css(".final")), tab.bounding_box(helpers.canvas()))
+  (banner, yard) = (tab.bounding_box(css(".final")), tab.bounding_box(canvas()))
   expect banner.overlaps(yard) and banner.height > 150.0
   expect_no_more_throws(tab)
 
@@ -86,7 +87,7 @@ test "the player wins at 21 and not at 20, and can then play again" {
 
 test "the rival throws first once it has scored, even after a tie, and can win" {
   set_time_limit(300s)
-  tab = open_yard()
+  tab = open_with_steady_hand()
   tab.click("New match")
   tab.click("Walt")
   play_round(tab, all_out, all_in)
@@ -117,17 +118,17 @@ test "the rival throws first once it has scored, even after a tie, and can win" 
 
 fn expect_no_more_throws(tab: BrowserTab) {
   thrown = Luck.release.calls.size
-  tab.press_in(helpers.canvas(), "space")
+  tab.press_in(canvas(), "space")
   wait(10s)
   expect Luck.release.calls.size == thrown and not tab.is_visible("Throw")
 }
 
 test "a new match stops the rival, whether it's thinking, has chosen or has thrown" {
   set_time_limit(120s)
-  tab = open_yard()
+  tab = open_with_steady_hand()
   tab.click("Throw")
   (rows, thrown) = each((".thought", 1), (".thought.chosen", 1), (".thought.chosen", 2))
-  helpers.wait_for_moment(() => tab.count(css(rows)) > 0 and Luck.release.calls.size == thrown)
+  wait_for_moment(() => tab.count(css(rows)) > 0 and Luck.release.calls.size == thrown)
   expect status(tab) == if thrown == 1 { "Dee is thinking" } else { "Dee's bag is moving" }
   tab.click("New match")
   tab.click("June")
@@ -139,7 +140,7 @@ test "a new match stops the rival, whether it's thinking, has chosen or has thro
 
 test "a whole match and the start of the next can be played with Enter alone" {
   set_time_limit(300s)
-  tab = open_yard()
+  tab = open_with_steady_hand()
   tab.focus("Throw")
   for _ in 0..2 {
     for _ in 0..4 {
@@ -164,15 +165,15 @@ fn press_enter_on(tab: BrowserTab, button: Str) {
 
 test "a player who throws from the board still has the focus there when the round ends" {
   set_time_limit(120s)
-  tab = open_yard()
-  tab.focus(helpers.canvas())
+  tab = open_with_steady_hand()
+  tab.focus(canvas())
   for _ in 0..4 {
     come_down([on_grass, on_grass])
     tab.press("space")
     wait_for_turn(tab)
   }
 
-  expect tab.is_visible("Score the round") and tab.is_focused(helpers.canvas())
+  expect tab.is_visible("Score the round") and tab.is_focused(canvas())
 
   // Nor does the button that comes next take the second half of a double click.
   tab.double_click("Score the round")
@@ -181,7 +182,7 @@ test "a player who throws from the board still has the focus there when the roun
 
 test "a rating just under zero reads 0.0" {
   set_time_limit(120s)
-  tab = open_yard()
+  tab = open_with_steady_hand()
   for (across, along) in [(24, 840), (-119, 595), (-19, 789)] {
     come_down([Throw { ..dropped_at(across, along), arc: 45 }])
   }
@@ -193,10 +194,10 @@ test "a rating just under zero reads 0.0" {
 
 test "the status says whose bag is moving, or that the rival is thinking" {
   set_time_limit(120s)
-  tab = open_yard()
+  tab = open_with_steady_hand()
   tab.click("Throw")
   var said: List<Text> = [status(tab)]
-  helpers.wait_for_moment(() => {
+  wait_for_moment(() => {
     if said.last() != status(tab) { said.push(status(tab)) }
     tab.is_enabled("Throw")
   })
@@ -206,7 +207,7 @@ test "the status says whose bag is moving, or that the rival is thinking" {
 
 test "each side's bags in the hole and on the board are counted, until the round is scored" {
   set_time_limit(120s)
-  tab = open_yard()
+  tab = open_with_steady_hand()
   come_down([in_hole, dropped_at(200, 500), on_grass, in_hole])
   for _ in 0..2 { take_turn(tab) }
   expect tab.texts(css(".score li"))
@@ -225,9 +226,9 @@ test "each side's bags in the hole and on the board are counted, until the round
 
 test "Space on the board scores a waiting round, and that press throws nothing" {
   set_time_limit(120s)
-  tab = open_yard()
+  tab = open_with_steady_hand()
   play_round(tab, all_in, all_out)
-  tab.focus(helpers.canvas())
+  tab.focus(canvas())
   tab.key_down("space")
   expect scores(tab) == ["12", "0"]
   tab.key_repeat("space")
@@ -241,7 +242,7 @@ fn throw_at(across: Int, along: Int, arc: Arc, face: Face) -> Throw {
 
 test "bags that go over the back score nothing, beside one that hangs there and one in the hole" {
   set_time_limit(120s)
-  tab = open_yard()
+  tab = open_with_steady_hand()
   come_down([
     throw_at(-28, 1197, 32, :grippy), throw_at(61, 991, 46, :grippy),
     throw_at(18, 1106, 49, :slick), throw_at(5, 1113, 40, :grippy),

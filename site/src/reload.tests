@@ -1,15 +1,16 @@
 // What a reload leaves of a match.
 import test_tabs { BrowserTab, TestColor, css, role, wait }
 import ./helpers {
-  SteadyHands, all_in, all_out, before_swings, canvas, come_down, dropped_at, in_hole, kept_text,
-  on_grass, open_yard, play_round, scores, status, take_turn, tallies, untouched, wait_for_moment,
-  wait_for_turn, wobbles,
+  NoWobble, all_in, all_out, before_swings, canvas, come_down, dropped_at, hold, in_hole, kept_text,
+  on_grass, open_same_match, open_stored, open_with_steady_hand, open_with_swing, pixel_of,
+  play_round, scores, status, storage_key, swing_news, take_turn, tallies, untouched,
+  wait_for_moment, wait_for_turn, wobbles,
 }
 import ./flight { Flight }
 import ./luck { Luck }
 import ./throwing { Spot, Throw }
 
-with test_tabs, Luck = SteadyHands {}
+with test_tabs, Luck = NoWobble {}
 
 fn choose_rival(tab: BrowserTab, name: Str) {
   tab.click("New match")
@@ -20,14 +21,14 @@ fn names(tab: BrowserTab) -> List<Text> { tab.texts(css(".score span")) }
 
 test "the rival, the round and the turn outlast a reload, and the closing of the tab" {
   set_time_limit(120s)
-  tab = open_yard()
+  tab = open_with_steady_hand()
   choose_rival(tab, "June")
   come_down([in_hole, in_hole])
   take_turn(tab)
   tab.reload()
   expect_a_bag_each_in_the_hole(tab)
   tab.close()
-  expect_a_bag_each_in_the_hole(open_yard())
+  expect_a_bag_each_in_the_hole(open_same_match())
   expect wobbles() == [120, 80]
 }
 
@@ -38,7 +39,7 @@ fn expect_a_bag_each_in_the_hole(tab: BrowserTab) {
 
 test "the aim, the arc and the face are as they were last thrown" {
   set_time_limit(120s)
-  tab = open_yard()
+  tab = open_with_steady_hand()
   for arrow in ["right", "up", "up"] { tab.press_in(canvas(), arrow) }
   tab.type("Arc", "47")
   tab.click("Grippy side down")
@@ -59,7 +60,7 @@ test "the aim, the arc and the face are as they were last thrown" {
 
 test "a round still waits to be scored, and is then scored once" {
   set_time_limit(300s)
-  tab = open_yard()
+  tab = open_with_steady_hand()
   play_round(tab, all_out, all_in)
   tab.reload()
   wait(5s)
@@ -79,14 +80,14 @@ test "a round still waits to be scored, and is then scored once" {
 fn look(tab: BrowserTab) -> List<TestColor> {
   wait(1s)
   List.filled_by(81, i => {
-    pixel = helpers.pixel_of(tab, 30 * (i % 9) - 120, 800 + 30 * (i / 9))
+    pixel = pixel_of(tab, 30 * (i % 9) - 120, 800 + 30 * (i / 9))
     tab.color_at(canvas(), pixel.x, pixel.y)
   })
 }
 
 test "a reload doesn't disturb bags that were still creeping when their landing ended" {
   set_time_limit(120s)
-  tab = open_yard()
+  tab = open_with_steady_hand()
   bare = look(tab)
   come_down([Throw { ..dropped_at(-30, 882), arc: 45 }, Throw { ..dropped_at(64, 947), arc: 60 }])
   take_turn(tab)
@@ -99,7 +100,7 @@ test "a reload doesn't disturb bags that were still creeping when their landing 
 
 test "a won match stays won, until a new one replaces it" {
   set_time_limit(300s)
-  tab = open_yard()
+  tab = open_with_steady_hand()
   for _ in 0..2 {
     play_round(tab, all_in, all_out)
     tab.click("Score the round")
@@ -115,7 +116,7 @@ test "a won match stays won, until a new one replaces it" {
 
 test "a rival that's chosen replaces the kept match at once" {
   set_time_limit(120s)
-  tab = open_yard()
+  tab = open_with_steady_hand()
   bare = look(tab)
   come_down([dropped_at(0, 820)])
   tab.click("Throw")
@@ -129,7 +130,7 @@ test "a rival that's chosen replaces the kept match at once" {
 
 test "a bag that's reloaded in the air, and again as it lands, gets no second try" {
   set_time_limit(120s)
-  tab = open_yard()
+  tab = open_with_steady_hand()
   tab.set_frame_rate(10)
   come_down([on_grass, on_grass])
   tab.click("Throw")
@@ -148,7 +149,7 @@ test "a bag that's reloaded in the air, and again as it lands, gets no second tr
 
 test "a rival thinks again after a reload and throws once, and its bag keeps its spot" {
   set_time_limit(120s)
-  tab = open_yard()
+  tab = open_with_steady_hand()
   come_down([in_hole, on_grass])
   tab.click("Throw")
   for rows in [".thought", ".thought.chosen"] {
@@ -169,7 +170,7 @@ test "a rival thinks again after a reload and throws once, and its bag keeps its
 }
 
 test "a new match drops a bag that's in the air for good" {
-  tab = open_yard()
+  tab = open_with_steady_hand()
   tab.click("Throw")
   tab.reload()
   choose_rival(tab, "June")
@@ -189,11 +190,11 @@ const crowded: List<Throw> = [
   in_hole,
 ]
 
-const key = helpers.storage_key
+const key = storage_key
 
 test "a crowded round ends just the same, bead for bead, however it's reloaded" {
   set_time_limit(300s)
-  calm = open_yard()
+  calm = open_with_steady_hand()
   come_down(crowded)
   for _ in 0..3 { take_turn(calm) }
   expected = (kept_text(calm), tallies(calm), look(calm))
@@ -201,7 +202,7 @@ test "a crowded round ends just the same, bead for bead, however it's reloaded" 
   calm.close()
 
   // The pauses differ, so that some reloads fall in flights and some in landings.
-  tab = open_yard()
+  tab = open_same_match()
   come_down(crowded)
   for thrown in 1..=6 {
     if thrown % 2 == 1 {
@@ -224,7 +225,7 @@ fn notices(tab: BrowserTab) -> List<Text> { tab.texts(role(:alert)) }
 
 test "what can't be read, or couldn't be a match, gives way to a new match and a notice" {
   set_time_limit(120s)
-  tab = open_yard()
+  tab = open_with_steady_hand()
   expect notices(tab) == []
   choose_rival(tab, "Walt")
   tab.store(
@@ -245,13 +246,13 @@ test "what can't be read, or couldn't be a match, gives way to a new match and a
     expect notices(tab) == []
   }
 
-  helpers.hold(tab, 900ms)
+  hold(tab, 900ms)
   expect notices(tab) == [] and names(tab) == ["You", "Dee"] and wobbles() == [80]
 }
 
 test "if the browser won't keep the match, play goes on, and a reload doesn't go back a throw" {
   set_time_limit(120s)
-  tab = open_yard()
+  tab = open_with_steady_hand()
   is_full_from_start = each(true, false)
   tab.set_storage_full(is_full_from_start)
   choose_rival(tab, "June")
@@ -266,7 +267,7 @@ test "if the browser won't keep the match, play goes on, and a reload doesn't go
 
 test "Steady hand is chosen for a match, and lasts through a reload and Play again" {
   set_time_limit(300s)
-  tab = helpers.visit_yard()
+  tab = open_with_swing()
   tab.click("New match")
   expect tab.texts(css("dialog [aria-pressed=true]")) == ["Swing"]
   tab.click("Steady hand")
@@ -280,11 +281,11 @@ test "Steady hand is chosen for a match, and lasts through a reload and Play aga
   tab.click("Play again")
   take_turn(tab)
   expect wobbles().chunks(2).map(pair => (pair[0], pair[1])) == List.filled(9, (120, 260))
-  expect helpers.swing_news(tab) == []
+  expect swing_news(tab) == []
 }
 
 test "the hand that's chosen under New match is used only if a match starts" {
-  tab = open_yard()
+  tab = open_with_steady_hand()
   tab.click("New match")
   tab.click("Swing")
   tab.click("Keep playing")
@@ -294,12 +295,12 @@ test "the hand that's chosen under New match is used only if a match starts" {
   tab.click("Swing")
   tab.click("Dee")
   tab.reload()
-  helpers.hold(tab, 900ms)
+  hold(tab, 900ms)
   expect wobbles() == [120, 80]
 }
 
 test "a match that was kept before there were swings goes on where it was, with Steady hand" {
-  tab = helpers.open_kept(before_swings)
+  tab = open_stored(before_swings)
   expect names(tab) == ["You", "June"] and scores(tab) == ["7", "5"] and notices(tab) == []
   expect tallies(tab) == List.filled(2, "1 this round · 3 left") and status(tab) == "You to throw"
   tab.click("Throw")

@@ -3,9 +3,10 @@ import json
 import random
 import test_tabs { BrowserTab, css, role, wait }
 import ./helpers {
-  Grip, SteadyHands, all_in, all_out, come_down, hold, in_hole, kept_text, marked, on_grass,
-  open_yard, play_round, scores, status, swing_news, take_turn, wait_for_moment, tallies, untouched,
-  visit_yard, wait_for_turn, wobbles,
+  Grip, NoWobble, advice, all_in, all_out, before_swings, canvas, come_down, dropped_at, fixed_whim,
+  hold, in_hole, kept_text, marked, match_after, on_grass, open_match, open_same_match,
+  open_with_steady_hand, open_with_swing, play_round, scores, status, storage_key, swing_news,
+  take_turn, tallies, untouched, wait_for_moment, wait_for_turn, wobbles,
 }
 import ./kept { Kept }
 import ./luck { Luck }
@@ -13,7 +14,7 @@ import ./rival { Rival }
 import ./scoring { Side }
 import ./throwing { Throw, Wobble }
 
-with test_tabs, Luck = SteadyHands {}
+with test_tabs, Luck = NoWobble {}
 
 fn switch(from: BrowserTab, to: BrowserTab) {
   from.hide()
@@ -22,9 +23,9 @@ fn switch(from: BrowserTab, to: BrowserTab) {
 
 test "a page that comes back at 0 to 0 shows the round that another has scored, and plays on" {
   set_time_limit(300s)
-  first = open_yard()
+  first = open_with_steady_hand()
   first.hide()
-  second = open_yard()
+  second = open_same_match()
   play_round(second, all_in, all_out)
   second.click("Score the round")
   second.close()
@@ -41,11 +42,11 @@ test "a page that comes back at 0 to 0 shows the round that another has scored, 
 
 test "an old tab drops the bag that it had in the air, and its change of hands then reaches both" {
   set_time_limit(300s)
-  first = visit_yard()
+  first = open_with_swing()
   for _ in 0..4 { come_down([in_hole, on_grass]) }
   hold(first, 900ms)
   first.hide()
-  second = visit_yard()
+  second = open_same_match()
   wait_for_turn(second)
   for _ in 0..3 {
     hold(second, 900ms)
@@ -67,9 +68,9 @@ test "an old tab drops the bag that it had in the air, and its change of hands t
 
 test "a bag that's swung in one tab comes down once, on its spot, in the other" {
   set_time_limit(120s)
-  (one, other) = (visit_yard(), visit_yard())
+  (one, other) = (open_with_swing(), open_same_match())
   other.hide()
-  come_down([helpers.dropped_at(200, 300), on_grass])
+  come_down([dropped_at(200, 300), on_grass])
   hold(one, 400ms)
   wait(500ms)
 
@@ -90,9 +91,7 @@ test "a bag that's swung in one tab comes down once, on its spot, in the other" 
 }
 
 // Another page keeps this, and this one hears nothing of it.
-fn fall_behind(tab: BrowserTab, text: Str) {
-  tab.store(:local, helpers.storage_key, text, is_heard: false)
-}
+fn fall_behind(tab: BrowserTab, text: Str) { tab.store(:local, storage_key, text, is_heard: false) }
 
 fn come_back(tab: BrowserTab) { switch(tab, tab) }
 
@@ -112,7 +111,7 @@ type Doing =
 
 fn Doing.set_up(self) -> BrowserTab {
   var from = if self is :scoring | :playing_again {
-    helpers.after(one_sided_round)
+    match_after(one_sided_round)
   } else {
     kept.fresh
   }
@@ -124,7 +123,7 @@ fn Doing.set_up(self) -> BrowserTab {
   }
 
   if self is :steady_throw | :landing | :thinking { from.hand = :steady }
-  tab = helpers.open_kept(json.encode(from))
+  tab = open_match(from)
   if self is :landing | :thinking { tab.click("Throw") }
   if self is :young_swing | :counted_swing | :cut_swing { Grip.finger.press(tab) }
   if self is :counted_swing | :cut_swing { wait(500ms) }
@@ -148,7 +147,7 @@ fn Doing.go_on(self, tab: BrowserTab) {
 
 // June is behind by 7 to 5, and the player's last throw was a swing.
 fn newer_match() -> Text {
-  var newer = json.decode<Kept>(helpers.before_swings)
+  var newer = json.decode<Kept>(before_swings)
   newer.hand = :swing
   newer.last_timing = :let_go(-6)
   newer.last_aim = Throw { ..in_hole, arc: 47 }
@@ -170,8 +169,8 @@ test "a page that's behind drops whatever it was doing, and is left as a reload 
 }
 
 test "the next throw in a match that's taken up has the aim that was last thrown in it" {
-  tab = visit_yard()
-  tab.press_in(helpers.canvas(), "left")
+  tab = open_with_swing()
+  tab.press_in(canvas(), "left")
   fall_behind(tab, newer_match())
   come_back(tab)
   hold(tab, 900ms)
@@ -180,7 +179,7 @@ test "the next throw in a match that's taken up has the aim that was last thrown
 
 test "a rival can be chosen from a page that's behind, whatever was kept meanwhile" {
   set_time_limit(120s)
-  tab = visit_yard()
+  tab = open_with_swing()
   tab.click("New match")
   tab.click(css("dialog button", text: "Steady hand"))
   swung = json.encode(Kept { ..kept.fresh, mid_swing: in_hole })
@@ -196,7 +195,7 @@ test "a rival can be chosen from a page that's behind, whatever was kept meanwhi
 }
 
 test "a page that finds a swing kept throws it as interrupted, and replaces what it can't read" {
-  tab = visit_yard()
+  tab = open_with_swing()
   fall_behind(tab, json.encode(Kept { ..kept.fresh, opponent: :june, mid_swing: in_hole }))
   come_back(tab)
   expect swing_news(tab) == ["Interrupted · 30 cm"] and wobbles() == [300]
@@ -209,13 +208,13 @@ test "a page that finds a swing kept throws it as interrupted, and replaces what
 
 test "a page that isn't behind, or whose browser keeps nothing, carries on undisturbed" {
   set_time_limit(120s)
-  tab = open_yard()
+  tab = open_with_steady_hand()
   come_down([in_hole, on_grass])
   keeping = each("kept", "refused", "cleared")
   tab.set_storage_full(keeping == "refused")
   take_turn(tab)
   tab.type("Arc", "50")
-  if keeping == "cleared" { tab.store(:local, helpers.storage_key, none) }
+  if keeping == "cleared" { tab.store(:local, storage_key, none) }
   before = tab.screen()
   come_back(tab)
   expect tab.screen() == before and tab.count(css(".thought.chosen")) == 1
@@ -225,13 +224,13 @@ test "a page that isn't behind, or whose browser keeps nothing, carries on undis
 
 test "a page that's still finishing an old turn doesn't cut off the swing that another holds" {
   set_time_limit(120s)
-  first = helpers.open_kept(json.encode(Kept { ..kept.fresh, hand: :steady }))
+  first = open_with_steady_hand()
   first.click("Throw")
   wait_for_moment(() => first.count(css(".thought.chosen")) == 1)
   first.hide()
 
   // The first page's rival is about to throw.
-  second = visit_yard()
+  second = open_same_match()
   second.click("New match")
   second.click(css("dialog button", text: "Swing"))
   second.click("June")
@@ -249,7 +248,7 @@ OneSided is Luck {
     if wobble == Rival.dee.wobble { on_grass } else { in_hole }
   }
 
-  fn whim(self) -> F64 { helpers.steady_whim }
+  fn whim(self) -> F64 { fixed_whim }
 }
 
 fn kept_match(tab: BrowserTab) -> Kept { json.decode<Kept>(kept_text(tab)) }
@@ -274,7 +273,7 @@ fn expect_to_show(tab: BrowserTab, found: Kept) {
     == Side.all.map(side => "{round.points(side)} this round · {round.bags_left(side)} left")
 
   expect marked(tab) == found.hand.label
-  expect swing_news(tab).filter(line => line != helpers.advice)
+  expect swing_news(tab).filter(line => line != advice)
     == if found.last_timing is some(timing) { [timing.line()] } else { [] }
 }
 
@@ -284,8 +283,8 @@ type Step = press_or_let_go | change_hands | hide | reload | wait_a_little | wai
 test "whatever is done in two pages, the match never goes back, and no bag is thrown twice"
     with Luck = OneSided {} {
   set_time_limit(120s)
-  var dice = random.new(each(0..4)), before = helpers.after(one_sided_round[..6])
-  tabs = [helpers.open_kept(json.encode(before)), visit_yard()]
+  var dice = random.new(each(0..4)), before = match_after(one_sided_round[..6])
+  tabs = [open_match(before), open_same_match()]
   var is_hidden = [false, false], is_pressed = [false, false]
   for tab in tabs { tab.resize(400, 300) }
   for _ in 0..30 {
@@ -307,7 +306,7 @@ test "whatever is done in two pages, the match never goes back, and no bag is th
 
         is_pressed[i] = not is_pressed[i]
       }
-      :change_hands => tab.press_in(helpers.canvas(), "h")
+      :change_hands => tab.press_in(canvas(), "h")
       :hide => {
         tab.hide()
         is_hidden[i] = true

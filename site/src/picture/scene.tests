@@ -1,6 +1,8 @@
 import test_tabs { BrowserTab, TestColor, css, wait }
 import ../helpers {
-  Grip, SteadyHands, come_down, dropped_at, in_hole, on_grass, open_yard, take_turn,
+  Grip, NoWobble, blank_phone, canvas, come_down, dropped_at, hold, in_hole, load_page, on_grass,
+  open_with_steady_hand, open_with_swing, pixel_of, status, swing_news, take_turn, tallies,
+  wait_for_moment, wait_for_turn,
 }
 import ../luck { Luck }
 import ../throwing { Spot }
@@ -8,11 +10,11 @@ import ../toss
 import ../board
 import ../camera
 
-with test_tabs, Luck = SteadyHands {}
+with test_tabs, Luck = NoWobble {}
 
 fn color_over(tab: BrowserTab, across: Int, along: Int, height: F64 = 0.0) -> TestColor {
-  pixel = helpers.pixel_of(tab, across, along, height: height)
-  tab.color_at(helpers.canvas(), pixel.x, pixel.y)
+  pixel = pixel_of(tab, across, along, height: height)
+  tab.color_at(canvas(), pixel.x, pixel.y)
 }
 
 // The top of the bag that this throw leaves, a little to one side of any stripe.
@@ -33,7 +35,7 @@ const on_right = dropped_at(210, 700)
 
 test "the player's bags are red and the rival's are blue, whoever throws first" {
   set_time_limit(120s)
-  tab = open_yard()
+  tab = open_with_steady_hand()
   expect tab.texts(css(".score.blue span")) == ["Dee"]
   come_down([on_left, on_right])
   take_turn(tab)
@@ -48,7 +50,7 @@ test "the player's bags are red and the rival's are blue, whoever throws first" 
   // The board is cleared, and the rival opens the next round.
   come_down([on_left, on_right, on_grass])
   tab.click("Score the round")
-  helpers.wait_for_turn(tab)
+  wait_for_turn(tab)
   wait_for_paint()
   expect is_blue(color_of_bag(tab, on_left)) and not is_blue(color_of_bag(tab, on_right))
   take_turn(tab)
@@ -59,7 +61,7 @@ test "the player's bags are red and the rival's are blue, whoever throws first" 
 test "a bag shows its bright slick face when it has landed on the grippy one" {
   set_time_limit(120s)
   slick_down = Throw { ..dropped_at(210, 200), face: :slick }
-  tab = open_yard()
+  tab = open_with_steady_hand()
   come_down([on_left, on_grass, slick_down, on_grass])
   for _ in 0..2 { take_turn(tab) }
   wait_for_paint()
@@ -70,14 +72,14 @@ test "a bag shows its bright slick face when it has landed on the grippy one" {
 test "bags that fall on the grass or through the hole leave the picture" {
   set_time_limit(120s)
   beside = dropped_at(-480, 500)
-  tab = open_yard()
+  tab = open_with_steady_hand()
   wait_for_paint()
   (grass, hole) = (color_of_bag(tab, beside), color_over(tab, 20, 980))
   expect grass.g > grass.r and hole.r + hole.g + hole.b < 100
   come_down([beside, in_hole])
   take_turn(tab)
   wait_for_paint()
-  expect helpers.tallies(tab) == ["0 this round · 3 left", "3 this round · 3 left"]
+  expect tallies(tab) == ["0 this round · 3 left", "3 this round · 3 left"]
   expect color_of_bag(tab, beside) == grass and color_over(tab, 20, 980) == hole
 }
 
@@ -92,31 +94,31 @@ fn has_ring(tab: BrowserTab, spot: Spot, radius: Int, color: TestColor) -> Bool 
 test "the rings show each side's aim, and are as wide as its wobble" {
   set_time_limit(120s)
   pale_blue = TestColor { r: 156, g: 200, b: 255 }
-  tab = open_yard()
+  tab = open_with_steady_hand()
   tab.click("New match")
   tab.click("June")
-  for _ in 0..3 { tab.press_in(helpers.canvas(), "right") }
+  for _ in 0..3 { tab.press_in(canvas(), "right") }
   wait_for_paint()
   expect has_ring(tab, Spot { across: 60, along: 420 }, 120, white)
 
   // She goes over this blocker, straight at the hole.
   come_down([dropped_at(0, 820)])
   tab.click("Throw")
-  helpers.wait_for_moment(() => tab.count(css(".thought.chosen")) == 1)
+  wait_for_moment(() => tab.count(css(".thought.chosen")) == 1)
   wait(550ms)
   expect has_ring(tab, Spot { across: 0, along: 990 }, 80, pale_blue)
   expect not has_ring(tab, Spot { across: 60, along: 420 }, 120, white)
 }
 
 fn color_of_grass(tab: BrowserTab, x: F64, y: F64) -> TestColor {
-  size = tab.bounding_box(helpers.canvas())
+  size = tab.bounding_box(canvas())
   pixel = Lens(camera.on_board, size.width, size.height).pixel(Vector { x, y })
-  tab.color_at(helpers.canvas(), pixel.x, pixel.y)
+  tab.color_at(canvas(), pixel.x, pixel.y)
 }
 
 test "a bag on the board's right edge casts no shadow through the board" {
   set_time_limit(120s)
-  tab = open_yard()
+  tab = open_with_steady_hand()
   wait_for_paint()
   shade = color_of_grass(tab, 0.35, 0.72)
   come_down([dropped_at(240, 700), on_grass])
@@ -132,7 +134,7 @@ fn shaded_strip(tab: BrowserTab) -> List<TestColor> {
 
 test "bags shade the grass where the sun reaches it, and nowhere in the board's shadow" {
   set_time_limit(120s)
-  tab = open_yard()
+  tab = open_with_steady_hand()
   wait_for_paint()
   (shaded, sunlit) = (shaded_strip(tab), color_of_grass(tab, 0.04, -0.035))
 
@@ -140,18 +142,18 @@ test "bags shade the grass where the sun reaches it, and nowhere in the board's 
   come_down([dropped_at(0, 50)] + List.filled_by(5, i => dropped_at(235, 200 + 220 * i)))
   for _ in 0..3 { take_turn(tab) }
   wait_for_paint()
-  expect helpers.tallies(tab) == ["3 this round · 1 left", "3 this round · 1 left"]
+  expect tallies(tab) == ["3 this round · 1 left", "3 this round · 1 left"]
   expect color_of_grass(tab, 0.04, -0.035).g < sunlit.g - 15
   expect shaded_strip(tab) == shaded
 }
 
 // When in this flight the bag would be where red is seen now. Only its last fifth is looked at.
 fn moment_seen(tab: BrowserTab, path: Flight) -> F64? {
-  size = tab.bounding_box(helpers.canvas())
+  size = tab.bounding_box(canvas())
   lens = Lens(camera.on_board, size.width, size.height)
   moments = List.filled_by(40, i => path.seconds * (1.0 - 0.005 * F64(i))).filter(time => {
     pixel = lens.pixel(path.position_at(time))
-    is_red(tab.color_at(helpers.canvas(), pixel.x, pixel.y))
+    is_red(tab.color_at(canvas(), pixel.x, pixel.y))
   })
 
   if moments.is_empty() { none } else { moments.sum() / F64(moments.size) }
@@ -162,7 +164,7 @@ test "a bag is seen moving along its flight, and the others are seen where they 
   low = Throw { spot: Spot { across: 0, along: 500 }, arc: 20, face: :grippy }
   path = Flight(low)
   far_left = dropped_at(-210, 900)
-  tab = open_yard()
+  tab = open_with_steady_hand()
   come_down([on_right, far_left, low])
   take_turn(tab)
   wait_for_paint()
@@ -211,7 +213,7 @@ fn rings_seen(tab: BrowserTab) -> List<Int> {
 }
 
 fn open_swinging(frame_rate: Int) -> BrowserTab {
-  tab = helpers.visit_yard()
+  tab = open_with_swing()
   tab.set_frame_rate(frame_rate)
   wait_for_paint()
   tab
@@ -223,10 +225,10 @@ test "both rings show before a swing, and the earned one until the bag has lande
   tab = open_swinging(2)
   expect rings_seen(tab) == [80, 300]
   come_down([on_grass])
-  helpers.hold(tab, time)
+  hold(tab, time)
 
   // Aiming the next throw doesn't move it, and nor does a reload.
-  tab.press_in(helpers.canvas(), "right")
+  tab.press_in(canvas(), "right")
   for _ in 0..2 {
     wait(500ms)
     expect rings_seen(tab) == [wobble]
@@ -234,7 +236,7 @@ test "both rings show before a swing, and the earned one until the bag has lande
   }
 
   wait(500ms)
-  while helpers.status(tab) == "Your bag is moving" {
+  while status(tab) == "Your bag is moving" {
     expect has_ring(tab, opening_aim, wobble, white)
     wait(500ms)
   }
@@ -245,10 +247,10 @@ test "both rings show before a swing, and the earned one until the bag has lande
 
 // The meter's color where it stands for this time, if it's 1,500 ms long.
 fn meter_color(tab: BrowserTab, time: Duration) -> TestColor {
-  size = tab.bounding_box(helpers.canvas())
+  size = tab.bounding_box(canvas())
   lens = Lens(camera.on_board, size.width, size.height)
   bar = meter.track(opening_aim, lens, size.width, size.height)
-  tab.color_at(helpers.canvas(), bar.start.x + bar.length * F64(time.ms()) / 1500.0, bar.start.y)
+  tab.color_at(canvas(), bar.start.x + bar.length * F64(time.ms()) / 1500.0, bar.start.y)
 }
 
 test "during a swing the meter fills, and the ring is what letting go would earn, by either hand" {
@@ -270,7 +272,7 @@ test "during a swing the meter fills, and the ring is what letting go would earn
 }
 
 test "a steady hand has one ring, and no meter" {
-  tab = open_yard()
+  tab = open_with_steady_hand()
   wait_for_paint()
   expect rings_seen(tab) == [120] and meter_color(tab, 900ms) != TestColor { ..white, a: 255 }
 }
@@ -288,20 +290,16 @@ test "the rings and the meter follow the switch" {
 
 test "on a phone the switch, the meter and Throw are used with no scrolling" {
   set_time_limit(120s)
-  tab = test_tabs.open_blank_tab()
-  tab.add_touch_screen()
-  tab.resize(390, 800, pixel_ratio: 3.0)
-  tab.visit("/")
-  tab.set_frame_rate(2)
+  tab = load_page(blank_phone())
   for hand in ["Steady hand", "Swing"] {
     tab.tap(hand)
     wait_for_paint()
     expect (meter_color(tab, 900ms) == TestColor { ..white, a: 255 }) == (hand == "Swing")
   }
 
-  helpers.hold(tab, 900ms, grip: :finger)
-  expect helpers.swing_news(tab) == ["On the mark · 8 cm"]
-  expect tab.bounding_box(helpers.canvas()).y == 0.0
+  hold(tab, 900ms, grip: :finger)
+  expect swing_news(tab) == ["On the mark · 8 cm"]
+  expect tab.bounding_box(canvas()).y == 0.0
 }
 
 test "a moving bag has a ring just if it was swung, whatever the switch says by then" {
@@ -310,11 +308,11 @@ test "a moving bag has a ring just if it was swung, whatever the switch says by 
   tab = open_swinging(2)
   if not was_swung { tab.click("Steady hand") }
   come_down([on_grass])
-  helpers.hold(tab, 840ms)
+  hold(tab, 840ms)
   tab.click(if was_swung { "Steady hand" } else { "Swing" })
   for _ in 0..2 {
     wait(500ms)
-    expect helpers.status(tab) == "Your bag is moving"
+    expect status(tab) == "Your bag is moving"
     expect rings_seen(tab) == if was_swung { [140] } else { [] }
     tab.reload()
   }
