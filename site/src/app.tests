@@ -1,35 +1,29 @@
 import random
-import test_tabs { BrowserTab, becomes_true, css, open_tab, wait }
+import test_tabs { BrowserTab, css, open_tab, wait }
 import ./helpers {
-  NoWobble, canvas, open_with_steady_hand, pixel_of, take_turn, tallies, wait_for_moment,
-  wait_for_turn,
+  NoWobble, aims, canvas, choose_rival, open_with_steady_hand, pixel_of, scores, take_turn, tallies,
+  throw_at, untouched, wait_for_status, wait_for_turn, wobbles,
 }
 import ./throwing { Face }
 
 test "a player who throws every bag away loses the round by all that the rival has" with test_tabs {
   set_time_limit(120s)
   tab = open_with_steady_hand()
-  for _ in 0..23 { tab.press_in(css("canvas"), "left") }
-  for _ in 0..4 {
-    expect becomes_true(60s, () => tab.is_enabled("Throw"))
-    tab.click("Throw")
-  }
-
-  expect becomes_true(60s, () => tab.is_visible("Score the round"))
-  tallies = tab.texts(css(".score small"))
-  expect tallies[0] == "0 this round · 0 left"
+  for _ in 0..23 { tab.press_in(canvas(), "left") }
+  for _ in 0..4 { take_turn(tab) }
+  at_the_end = tallies(tab)
+  expect at_the_end[0] == "0 this round · 0 left"
   tab.click("Score the round")
-  expect tab.texts(css(".score strong")) == ["0", "{tallies[1].cut(' ').0}"]
+  expect scores(tab) == ["0", "{at_the_end[1].cut(' ').0}"]
 }
 
 test "a new match drops the bag that's in the air" with test_tabs {
   tab = open_with_steady_hand()
   tab.click("Throw")
   expect tab.is_disabled("Throw")
-  tab.click("New match")
-  tab.click("June")
+  choose_rival(tab, "June")
   wait(10s)
-  expect tab.texts(css(".score small")) == ["0 this round · 4 left", "0 this round · 4 left"]
+  expect tallies(tab) == untouched
   expect tab.is_enabled("Throw") and tab.is_visible("In June's head")
 }
 
@@ -37,8 +31,8 @@ test "the board stands on a lawn" with test_tabs {
   tab = open_tab("/")
   tab.resize(1280, 720)
   wait(100ms)
-  grass = tab.color_at(css("canvas"), 60.0, 500.0)
-  wood = tab.color_at(css("canvas"), 440.0, 600.0)
+  grass = tab.color_at(canvas(), 60.0, 500.0)
+  wood = tab.color_at(canvas(), 440.0, 600.0)
   expect grass.g > grass.r and wood.r > wood.g
 }
 
@@ -47,11 +41,9 @@ fn point_at(tab: BrowserTab, across: Int, along: Int) {
   tab.point_at(canvas(), pixel.x, pixel.y)
 }
 
-fn first_aim() -> Throw { Luck.release.calls[0].args.aimed }
-
 // A pixel is about 5 mm of the board's length on a desktop, and 9 on a phone.
 fn is_aimed_at(across: Int, along: Int) -> Bool {
-  found = first_aim().spot
+  found = aims()[0].spot
   (found.across - across).abs() <= 9 and (found.along - along).abs() <= 9
 }
 
@@ -99,7 +91,7 @@ test "a drag that leaves the board aims just beside it" with test_tabs, Luck = N
   point_at(tab, across, along)
   tab.pointer_up()
   tab.click("Throw")
-  expect first_aim().spot == nearest
+  expect aims()[0].spot == nearest
 }
 
 test "the arrow keys aim, and Space throws only in the player's turn"
@@ -110,11 +102,11 @@ test "the arrow keys aim, and Space throws only in the player's turn"
     tab.press_in(canvas(), key)
   }
 
-  expect first_aim() == Throw { spot: Spot { across: 40, along: 360 }, arc: 36, face: :slick }
+  expect aims()[0] == throw_at(40, 360, 36, :slick)
   tab.press("space")
-  wait_for_moment(() => tab.is_visible("Dee is thinking"))
+  wait_for_status(tab, "Dee is thinking")
   tab.press("space")
-  expect Luck.release.calls.size == 1 and tab.is_disabled("Throw")
+  expect wobbles().size == 1 and tab.is_disabled("Throw")
 }
 
 test "the bag is thrown with the chosen arc and face" with test_tabs, Luck = NoWobble {} {
@@ -135,8 +127,8 @@ test "the bag is thrown with the chosen arc and face" with test_tabs, Luck = NoW
   expect tab.texts(css("[aria-pressed=true]")) == [button, "Steady hand"]
   expect tab.has_text(css("label"), "Arc: {degrees}°")
   tab.click("Throw")
-  expect first_aim().arc == degrees and first_aim().face == landed_on
-  wait_for_moment(() => tab.is_visible("Dee is thinking"))
+  expect aims()[0].arc == degrees and aims()[0].face == landed_on
+  wait_for_status(tab, "Dee is thinking")
   expect tallies(tab)[0] == "{points} this round · 3 left"
 }
 
@@ -148,11 +140,10 @@ test "with the page's own luck, the same throw at the edge may stay on or fall o
   var outcomes = Set<Text>()
   for _ in 0..12 {
     tab.click("Throw")
-    wait_for_moment(() => tab.is_visible("Dee is thinking"))
+    wait_for_status(tab, "Dee is thinking")
     outcomes.add(tallies(tab)[0])
     if outcomes.size == 2 { break }
-    tab.click("New match")
-    tab.click("Dee")
+    choose_rival(tab, "Dee")
   }
 
   expect outcomes.has("0 this round · 3 left") and outcomes.has("1 this round · 3 left")
@@ -165,10 +156,10 @@ test "Enter on Throw throws again in the player's next turn" with test_tabs, Luc
 
   // The button keeps the focus while the bag is in the air, but does nothing.
   tab.press("enter")
-  expect tab.is_focused("Throw") and tab.is_disabled("Throw") and Luck.release.calls.size == 1
+  expect tab.is_focused("Throw") and tab.is_disabled("Throw") and wobbles().size == 1
   wait_for_turn(tab)
   tab.press("enter")
-  expect Luck.release.calls.size == 3
+  expect wobbles().size == 3
 }
 
 test "holding Space throws one bag" with test_tabs, Luck = NoWobble {} {
@@ -178,7 +169,7 @@ test "holding Space throws one bag" with test_tabs, Luck = NoWobble {} {
   tab.key_down("space")
   wait_for_turn(tab)
   tab.key_repeat("space")
-  expect tallies(tab)[0] == "3 this round · 3 left" and Luck.release.calls.size == 2
+  expect tallies(tab)[0] == "3 this round · 3 left" and wobbles().size == 2
 }
 
 test "a held key throws once and aims again and again, wherever it works"
@@ -205,7 +196,7 @@ test "a right click leaves the aim where it was" with test_tabs, Luck = NoWobble
   point_at(tab, -200, 800)
   tab.right_click(canvas())
   tab.click("Throw")
-  expect first_aim().spot == Spot { across: 0, along: 420 }
+  expect aims()[0].spot == Spot { across: 0, along: 420 }
 }
 
 fn open_phone_with_steady_hand() -> BrowserTab {
@@ -230,7 +221,7 @@ test "a second touch on the yard neither takes the aim nor ends the drag"
   }
 
   take_turn(tab)
-  expect first_aim().spot == Spot { across: -2, along: 984 }
+  expect aims()[0].spot == Spot { across: -2, along: 984 }
 
   // A new drag aims as usual.
   to = pixel_of(tab, -700, -100)
@@ -238,7 +229,7 @@ test "a second touch on the yard neither takes the aim nor ends the drag"
   tab.finger_move(canvas(), to.x, to.y)
   tab.finger_up()
   tab.click("Throw")
-  expect Luck.release.calls[2].args.aimed.spot == Spot { across: -450, along: 0 }
+  expect aims()[2].spot == Spot { across: -450, along: 0 }
 }
 
 test "however three fingers come and go, the aim is where the last drag's own finger left it"
@@ -269,10 +260,9 @@ test "however three fingers come and go, the aim is where the last drag's own fi
 
     if not down.is_empty() { tab.cancel_touch() }
     tab.click("Throw")
-    thrown = Luck.release.calls[Luck.release.calls.size - 1].args.aimed.spot
+    thrown = aims()[aims().size - 1].spot
     expect (thrown.across - aim.across).abs() <= 9 and (thrown.along - aim.along).abs() <= 9
-    tab.click("New match")
-    tab.click("Dee")
+    choose_rival(tab, "Dee")
   }
 }
 
@@ -284,7 +274,7 @@ test "the arrow keys stop at the edge of the aim, and come straight back from it
   }
 
   tab.click("Throw")
-  expect first_aim().spot == Spot { across: -430, along: 1200 }
+  expect aims()[0].spot == Spot { across: -430, along: 1200 }
 }
 
 test "a finger that came down beside a resting thumb doesn't aim, even once the thumb lifts"
@@ -296,5 +286,5 @@ test "a finger that came down beside a resting thumb doesn't aim, even once the 
   tab.finger_move(canvas(), 205.0, 144.0, finger: 2)
   tab.finger_up(finger: 2)
   tab.click("Throw")
-  expect first_aim().spot == Spot { across: -450, along: 0 }
+  expect aims()[0].spot == Spot { across: -450, along: 0 }
 }

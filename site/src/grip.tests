@@ -1,13 +1,12 @@
 import json
 import test_tabs { BrowserTab, css, wait }
 import ./helpers {
-  Grip, NoWobble, advice, blank_phone, canvas, come_down, final_score, hold, in_hole, on_grass,
-  open_same_match, open_stored, open_with_swing, open_with_swing_before_last_bag, says_to_hold,
-  scores, status, storage_key, swing_news, tallies, untouched, wait_for_moment, wait_for_turn,
-  wobbles,
+  Grip, NoWobble, advice, aims, blank_phone, canvas, choose_rival, come_down, final_score, hold,
+  in_hole, on_grass, open_same_match, open_stored, open_with_swing, open_with_swing_before_last_bag,
+  says_to_hold, scores, status, storage_key, swing_news, tallies, throw_at, untouched,
+  wait_for_status, wait_for_turn, wobbles,
 }
 import ./luck { Luck }
-import ./throwing { Spot }
 import ./kept
 
 with test_tabs, Luck = NoWobble {}
@@ -37,8 +36,7 @@ test "a hold earns the same by any grip, at two frames a second" {
   ] {
     hold(tab, time, grip: grip)
     expect swing_news(tab) == [line] and wobbles().last() == wobble
-    tab.click("New match")
-    tab.click("Dee")
+    choose_rival(tab, "Dee")
     expect swing_news(tab) == []
   }
 
@@ -86,7 +84,7 @@ test "the aim, the arc and the face are fixed as the swing begins" {
   tab.click("Grippy side down")
   wait(600ms)
   Grip.space_on_board.release(tab)
-  expect Luck.release.calls.map(call => call.args.aimed) == [kept.fresh.last_aim]
+  expect aims() == [kept.fresh.last_aim]
   expect wobbles() == [80]
 }
 
@@ -114,11 +112,7 @@ test "other keys and fingers neither end a swing nor start another" {
   tab = open_with_swing()
   grip.press(tab)
   wait(100ms)
-  for other in Grip.all {
-    is_same_key = [grip, other].all(it => it is :space | :space_on_board)
-    if other != grip and not is_same_key { hold(tab, 0ms, grip: other) }
-  }
-
+  grip.tap_the_others(tab)
   wait(200ms)
   tab.finger_down("Throw", 80.0, 20.0, finger: 2)
   wait(300ms)
@@ -144,7 +138,7 @@ test "a press that began in the rival's turn never becomes a swing" {
   grip = each(Grip.all)
   tab = open_with_swing()
   hold(tab, 900ms)
-  wait_for_moment(() => status(tab) == "Dee is thinking")
+  wait_for_status(tab, "Dee is thinking")
   grip.press(tab)
   wait_for_turn(tab)
   grip.repeat(tab)
@@ -159,8 +153,7 @@ test "a new match drops a swing" {
   tab = open_with_swing()
   Grip.space.press(tab)
   wait(500ms)
-  tab.click("New match")
-  tab.click("June")
+  choose_rival(tab, "June")
   wait(400ms)
   Grip.space.release(tab)
   wait(2s)
@@ -224,8 +217,7 @@ fn Cut.happen(self, tab: BrowserTab) -> BrowserTab {
     :crash => {
       // The next page gets what was kept before this one knew that it was going.
       before = tab.stored(:local, storage_key) else json.encode(kept.fresh)
-      tab.click("New match")
-      tab.click("Dee")
+      choose_rival(tab, "Dee")
       tab.close()
       return open_stored(before)
     }
@@ -252,8 +244,7 @@ test "a swing that counts is thrown once, as it was aimed, however it's cut off"
   wait_for_turn(tab)
   expect swing_news(tab) == ["Interrupted · 30 cm"] and wobbles() == [300, 150]
   expect tallies(tab) == List.filled(2, "0 this round · 3 left")
-  expect Luck.release.calls[0].args.aimed
-    == Throw { spot: Spot { across: 20, along: 420 }, arc: 47, face: :grippy }
+  expect aims()[0] == throw_at(20, 420, 47, :grippy)
 }
 
 test "a swing that's cut off before it counts is forgotten" {

@@ -1,10 +1,10 @@
 // Changing hands in the middle of a match.
-import test_tabs { BrowserTab, css, role, wait }
+import test_tabs { BrowserTab, css, wait }
 import ./helpers {
-  Grip, NoWobble, advice, all_in, all_out, before_swings, canvas, come_down, dropped_at,
-  final_score, hold, in_hole, kept_text, marked, on_grass, open_stored, open_with_steady_hand,
-  open_with_swing, play_round, says_to_hold, scores, status, swing_news, take_turn, tallies,
-  wait_for_moment, wait_for_turn, wobbles,
+  Grip, NoWobble, advice, all_in, all_out, before_swings, canvas, choose_rival, come_down,
+  dropped_at, final_score, hold, in_hole, kept_text, marked, names, notices, on_grass, open_stored,
+  open_with_steady_hand, open_with_swing, play_round, says_to_hold, scores, status, swing_news,
+  take_turn, tallies, unreadable_notice, wait_for_status, wait_for_turn, wobbles,
 }
 import ./luck { Luck }
 
@@ -46,7 +46,7 @@ test "the rival throws one bag, with its own wobble, if hands change while it th
   set_time_limit(120s)
   tab = open_with_steady_hand()
   tab.click("Throw")
-  wait_for_moment(() => status(tab) == "Dee is thinking")
+  wait_for_status(tab, "Dee is thinking")
   tab.click("Swing")
   expect marked(tab) == "Swing" and status(tab) == "Dee is thinking"
   wait_for_turn(tab)
@@ -58,8 +58,7 @@ test "the rival throws one bag, with its own wobble, if hands change while it th
 test "the choice lasts through a reload and Play again, and New match starts at it" {
   set_time_limit(300s)
   tab = open_with_swing()
-  tab.click("New match")
-  tab.click("Walt")
+  choose_rival(tab, "Walt")
   tab.click("Steady hand")
   tab.reload()
   expect marked(tab) == "Steady hand"
@@ -74,7 +73,7 @@ test "the choice lasts through a reload and Play again, and New match starts at 
   tab.click("Swing")
   expect final_score(tab) == ["You won", "24 to 0"] and not says_to_hold(tab)
   tab.click("Play again")
-  expect marked(tab) == "Swing" and tab.texts(css(".score span")) == ["You", "Walt"]
+  expect marked(tab) == "Swing" and names(tab) == ["You", "Walt"]
   hold(tab, 900ms)
   expect wobbles().last() == 80
 }
@@ -115,7 +114,7 @@ test "a change of hands and a reload give neither side's moving bag a second try
   come_down([in_hole, on_grass])
   hold(tab, 840ms)
   for (moving, hand) in [("Your bag is moving", "Steady hand"), ("Dee's bag is moving", "Swing")] {
-    wait_for_moment(() => status(tab) == moving)
+    wait_for_status(tab, moving)
     wait(1s)
     tab.click(hand)
     tab.reload()
@@ -131,9 +130,9 @@ test "a change of hands and a reload give neither side's moving bag a second try
 test "a change of hands leaves the notice of an unreadable match" {
   tab = open_stored("oops")
   tab.click("Steady hand")
-  expect tab.count(role(:alert)) == 1
+  expect notices(tab) == [unreadable_notice]
   tab.click("Throw")
-  expect tab.count(role(:alert)) == 0
+  expect notices(tab) == []
 }
 
 // Chooses Steady hand with whatever isn't holding the swing.
@@ -149,11 +148,7 @@ test "a swing outlasts a change of hands, and no steady press takes its place" {
   grip.press(tab)
   wait(time)
   steady_during(tab, grip)
-  for other in Grip.all {
-    is_same_key = [grip, other].all(it => it is :space | :space_on_board)
-    if other != grip and not is_same_key { hold(tab, 0ms, grip: other) }
-  }
-
+  grip.tap_the_others(tab)
   wait(840ms - time)
   expect wobbles() == []
   grip.release(tab)

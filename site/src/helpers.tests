@@ -1,12 +1,13 @@
-// What the page tests share.
+// What the tests share.
 import json
 import test_tabs { BrowserTab, becomes_true, css, open_blank_tab, role, wait }
+import ./bag { Bag }
 import ./board
 import ./camera { Lens, Pixel }
 import ./kept { Kept }
 import ./luck { Luck }
 import ./scoring { Lie }
-import ./throwing { Spot, Throw, Wobble }
+import ./throwing { Arc, Face, Spot, Throw, Wobble }
 import ./toss
 import ./vector { Vector }
 
@@ -20,12 +21,21 @@ pub NoWobble is Luck {
   fn whim(self) -> F64 { fixed_whim }
 }
 
-pub const in_hole = Throw { spot: Spot { across: 0, along: 990 }, arc: 58, face: :grippy }
-pub const on_grass = Throw { spot: Spot { across: 900, along: 300 }, arc: 58, face: :grippy }
+pub fn throw_at(across: Int, along: Int, arc: Arc, face: Face) -> Throw {
+  Throw { spot: Spot { across, along }, arc, face }
+}
 
-// A throw that stops on the board about where it lands.
-pub fn dropped_at(across: Int, along: Int) -> Throw {
-  Throw { spot: Spot { across, along }, arc: 58, face: :grippy }
+// A throw that stops about where it lands.
+pub fn dropped_at(across: Int, along: Int) -> Throw { throw_at(across, along, 58, :grippy) }
+
+pub const in_hole = dropped_at(0, 990)
+pub const on_grass = dropped_at(900, 300)
+
+// The bags that these throws leave on a bare board.
+pub fn bags_after(throws: [Throw]) -> List<Bag> {
+  var bags = List<Bag>()
+  for throw in throws { bags = toss.play_out(bags, throw) }
+  bags
 }
 
 // The next throws are these, whatever is aimed.
@@ -100,6 +110,14 @@ pub fn Grip.repeat(self, tab: BrowserTab) {
   if self is not :mouse | :finger { tab.key_repeat(@key()) }
 }
 
+// Presses and releases each grip that's free while this one is held.
+pub fn Grip.tap_the_others(self, tab: BrowserTab) {
+  for other in Grip.all {
+    is_same_key = [self, other].all(it => it is :space | :space_on_board)
+    if other != self and not is_same_key { hold(tab, 0ms, grip: other) }
+  }
+}
+
 fn Grip.key(self) -> Str {
   if self == :enter { "enter" } else { "space" }
 }
@@ -124,6 +142,18 @@ pub fn marked(tab: BrowserTab) -> Text { tab.texts(css(".hands [aria-pressed=tru
 // A wobble shows who threw each bag.
 pub fn wobbles() -> List<Int> { Luck.release.calls.map(call => Int(call.args.wobble)) }
 
+pub fn wobbles_in_pairs() -> List<(Int, Int)> {
+  wobbles().chunks(2).map(pair => (pair[0], pair[1]))
+}
+
+// What each throw was aimed as, before its wobble.
+pub fn aims() -> List<Throw> { Luck.release.calls.map(call => call.args.aimed) }
+
+pub fn choose_rival(tab: BrowserTab, name: Str) {
+  tab.click("New match")
+  tab.click(name)
+}
+
 pub const untouched: List<Text> = List.filled(2, "0 this round · 4 left")
 
 // Throws, and waits for the rival's answer if there is one.
@@ -139,8 +169,13 @@ pub fn wait_for_turn(tab: BrowserTab) {
 pub fn tallies(tab: BrowserTab) -> List<Text> { tab.texts(css(".score small")) }
 
 pub fn status(tab: BrowserTab) -> Text { tab.texts(role(:status)).join("|") }
+pub fn names(tab: BrowserTab) -> List<Text> { tab.texts(css(".score span")) }
 pub fn scores(tab: BrowserTab) -> List<Text> { tab.texts(css(".score strong")) }
 pub fn final_score(tab: BrowserTab) -> List<Text> { tab.texts(css(".final > *")) }
+
+pub const unreadable_notice = "The old match couldn't be read. This one is new."
+
+pub fn notices(tab: BrowserTab) -> List<Text> { tab.texts(role(:alert)) }
 
 // Plays until the round can be scored. `first` has the throws of the side that throws first.
 pub fn play_round(tab: BrowserTab, first: [Throw], second: [Throw]) {
@@ -171,6 +206,10 @@ pub fn wait_for_moment(is_reached: fn() -> Bool) {
   expect is_reached()
 }
 
+pub fn wait_for_status(tab: BrowserTab, wanted: Str) {
+  wait_for_moment(() => status(tab) == wanted)
+}
+
 // A first round in which these bags have been thrown.
 pub fn match_after(throws: [Throw]) -> Kept {
   var so_far = kept.fresh
@@ -182,7 +221,7 @@ pub fn match_after(throws: [Throw]) -> Kept {
   so_far
 }
 
-// Dee threw first and the round's last bag is the player's.
+// Dee threw first, so the round's last bag is the player's.
 pub fn open_with_swing_before_last_bag() -> BrowserTab {
   var match_so_far = kept.fresh
   for _ in 0..4 {

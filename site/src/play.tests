@@ -1,10 +1,10 @@
 import test_tabs { BrowserTab, css, wait }
 import ./helpers {
-  NoWobble, all_in, all_out, canvas, come_down, dropped_at, final_score, fixed_whim, in_hole,
-  on_grass, open_with_steady_hand, play_round, scores, status, take_turn, tallies, wait_for_moment,
-  wait_for_turn, wobbles,
+  NoWobble, aims, all_in, all_out, canvas, choose_rival, come_down, dropped_at, final_score,
+  fixed_whim, in_hole, names, on_grass, open_with_steady_hand, play_round, scores, status,
+  take_turn, tallies, throw_at, untouched, wait_for_moment, wait_for_turn, wobbles,
+  wobbles_in_pairs,
 }
-import ./throwing { Arc, Face, Spot, Throw }
 
 with test_tabs, Luck = NoWobble {}
 
@@ -18,7 +18,7 @@ test "each side throws with the wobble that the page states for it" {
   expect tab.has_text(css("aside"), "Your bag lands in the ring, within 12 cm.")
   expect tab.has_text(css("aside"), "Wobbles up to {centimeters} cm.")
   take_turn(tab)
-  expect Luck.release.calls.map(call => Int(call.args.wobble)) == [120, 10 * centimeters]
+  expect wobbles() == [120, 10 * centimeters]
 }
 
 test "a bag lands where its wobble takes it, and not where it was aimed" {
@@ -29,7 +29,7 @@ test "a bag lands where its wobble takes it, and not where it was aimed" {
   expect tallies(tab) == ["0 this round · 3 left", "0 this round · 3 left"]
 
   // The same aim goes in when it's true.
-  come_down([Luck.release.calls[0].args.aimed, dropped_at(200, 300)])
+  come_down([aims()[0], dropped_at(200, 300)])
   take_turn(tab)
   expect tallies(tab) == ["3 this round · 2 left", "1 this round · 2 left"]
 }
@@ -38,8 +38,7 @@ test "the rival throws the plan that the panel marks, which is the one that it r
   set_time_limit(120s)
   blocker = dropped_at(0, 820)
   tab = open_with_steady_hand()
-  tab.click("New match")
-  tab.click("June")
+  choose_rival(tab, "June")
   come_down([blocker])
   take_turn(tab)
 
@@ -55,7 +54,7 @@ test "the rival throws the plan that the panel marks, which is the one that it r
   expect tab.has_text(css("aside"), "Having a bag in the lane counts for 1.8 more")
   best = rated.max_by(it => it.worth()) else panic("it always has plans")
   expect tab.texts(css(".thought.chosen span:first-child")) == ["Over the top, at the hole"]
-  expect best.plan.tactic == :over and Luck.release.calls[1].args.aimed == best.plan.throw
+  expect best.plan.tactic == :over and aims()[1] == best.plan.throw
 }
 
 test "the player wins at 21 and not at 20, and can then play again" {
@@ -88,8 +87,7 @@ test "the player wins at 21 and not at 20, and can then play again" {
 test "the rival throws first once it has scored, even after a tie, and can win" {
   set_time_limit(300s)
   tab = open_with_steady_hand()
-  tab.click("New match")
-  tab.click("Walt")
+  choose_rival(tab, "Walt")
   play_round(tab, all_out, all_in)
   expect status(tab) == "Walt took the round by 12"
   tab.click("Score the round")
@@ -104,23 +102,20 @@ test "the rival throws first once it has scored, even after a tie, and can win" 
   tab.click("Score the round")
   expect scores(tab) == ["0", "24"] and status(tab) == "Walt won the match!"
   expect final_score(tab) == ["Walt won", "24 to 0"]
-  expect tab.texts(css(".score span")) == ["You", "Walt"]
+  expect names(tab) == ["You", "Walt"]
   expect_no_more_throws(tab)
 
-  // A wobble shows who threw each bag.
-  wobbles = Luck.release.calls.map(call => Int(call.args.wobble))
-  expect wobbles.chunks(2).map(pair => (pair[0], pair[1]))
-    == List.filled(4, (120, 260)) + List.filled(8, (260, 120))
+  expect wobbles_in_pairs() == List.filled(4, (120, 260)) + List.filled(8, (260, 120))
 
   tab.click("Play again")
   expect scores(tab) == ["0", "0"] and tab.is_visible("In Walt's head")
 }
 
 fn expect_no_more_throws(tab: BrowserTab) {
-  thrown = Luck.release.calls.size
+  thrown = wobbles().size
   tab.press_in(canvas(), "space")
   wait(10s)
-  expect Luck.release.calls.size == thrown and not tab.is_visible("Throw")
+  expect wobbles().size == thrown and not tab.is_visible("Throw")
 }
 
 test "a new match stops the rival, whether it's thinking, has chosen or has thrown" {
@@ -128,13 +123,12 @@ test "a new match stops the rival, whether it's thinking, has chosen or has thro
   tab = open_with_steady_hand()
   tab.click("Throw")
   (rows, thrown) = each((".thought", 1), (".thought.chosen", 1), (".thought.chosen", 2))
-  wait_for_moment(() => tab.count(css(rows)) > 0 and Luck.release.calls.size == thrown)
+  wait_for_moment(() => tab.count(css(rows)) > 0 and wobbles().size == thrown)
   expect status(tab) == if thrown == 1 { "Dee is thinking" } else { "Dee's bag is moving" }
-  tab.click("New match")
-  tab.click("June")
+  choose_rival(tab, "June")
   wait(10s)
-  expect Luck.release.calls.size == thrown and tab.count(css(".thought")) == 0
-  expect tallies(tab) == ["0 this round · 4 left", "0 this round · 4 left"]
+  expect wobbles().size == thrown and tab.count(css(".thought")) == 0
+  expect tallies(tab) == untouched
   expect tab.is_enabled("Throw") and status(tab) == "You to throw"
 }
 
@@ -177,14 +171,14 @@ test "a player who throws from the board still has the focus there when the roun
 
   // Nor does the button that comes next take the second half of a double click.
   tab.double_click("Score the round")
-  expect Luck.release.calls.size == 8 and tab.is_enabled("Throw")
+  expect wobbles().size == 8 and tab.is_enabled("Throw")
 }
 
 test "a rating just under zero reads 0.0" {
   set_time_limit(120s)
   tab = open_with_steady_hand()
   for (across, along) in [(24, 840), (-119, 595), (-19, 789)] {
-    come_down([Throw { ..dropped_at(across, along), arc: 45 }])
+    come_down([throw_at(across, along, 45, :grippy)])
   }
 
   for _ in 0..2 { take_turn(tab) }
@@ -233,11 +227,7 @@ test "Space on the board scores a waiting round, and that press throws nothing" 
   expect scores(tab) == ["12", "0"]
   tab.key_repeat("space")
   tab.key_up("space")
-  expect Luck.release.calls.size == 8 and status(tab) == "You to throw"
-}
-
-fn throw_at(across: Int, along: Int, arc: Arc, face: Face) -> Throw {
-  Throw { spot: Spot { across, along }, arc, face }
+  expect wobbles().size == 8 and status(tab) == "You to throw"
 }
 
 test "bags that go over the back score nothing, beside one that hangs there and one in the hole" {

@@ -1,23 +1,17 @@
 // What a reload leaves of a match.
-import test_tabs { BrowserTab, TestColor, css, role, wait }
+import test_tabs { BrowserTab, TestColor, css, wait }
 import ./helpers {
-  NoWobble, all_in, all_out, before_swings, canvas, come_down, dropped_at, hold, in_hole, kept_text,
-  on_grass, open_same_match, open_stored, open_with_steady_hand, open_with_swing, pixel_of,
-  play_round, scores, status, storage_key, swing_news, take_turn, tallies, untouched,
-  wait_for_moment, wait_for_turn, wobbles,
+  NoWobble, aims, all_in, all_out, before_swings, canvas, choose_rival, come_down, dropped_at, hold,
+  in_hole, kept_text, names, notices, on_grass, open_same_match, open_stored, open_with_steady_hand,
+  open_with_swing, pixel_of, play_round, scores, status, storage_key, swing_news, take_turn,
+  tallies, throw_at, unreadable_notice, untouched, wait_for_moment, wait_for_status, wait_for_turn,
+  wobbles, wobbles_in_pairs,
 }
 import ./flight { Flight }
 import ./luck { Luck }
 import ./throwing { Spot, Throw }
 
 with test_tabs, Luck = NoWobble {}
-
-fn choose_rival(tab: BrowserTab, name: Str) {
-  tab.click("New match")
-  tab.click(name)
-}
-
-fn names(tab: BrowserTab) -> List<Text> { tab.texts(css(".score span")) }
 
 test "the rival, the round and the turn outlast a reload, and the closing of the tab" {
   set_time_limit(120s)
@@ -54,8 +48,7 @@ test "the aim, the arc and the face are as they were last thrown" {
   expect tab.value("Arc") == "47"
   expect tab.texts(css("[aria-pressed=true]")) == ["Grippy side down", "Steady hand"]
   tab.click("Throw")
-  expect Luck.release.calls[2].args.aimed
-    == Throw { spot: Spot { across: 20, along: 460 }, arc: 47, face: :grippy }
+  expect aims()[2] == throw_at(20, 460, 47, :grippy)
 }
 
 test "a round still waits to be scored, and is then scored once" {
@@ -89,7 +82,7 @@ test "a reload doesn't disturb bags that were still creeping when their landing 
   set_time_limit(120s)
   tab = open_with_steady_hand()
   bare = look(tab)
-  come_down([Throw { ..dropped_at(-30, 882), arc: 45 }, Throw { ..dropped_at(64, 947), arc: 60 }])
+  come_down([throw_at(-30, 882, 45, :grippy), throw_at(64, 947, 60, :grippy)])
   take_turn(tab)
   before = look(tab)
   expect tallies(tab) == List.filled(2, "1 this round · 3 left") and before != bare
@@ -120,7 +113,7 @@ test "a rival that's chosen replaces the kept match at once" {
   bare = look(tab)
   come_down([dropped_at(0, 820)])
   tab.click("Throw")
-  wait_for_moment(() => status(tab) == "Dee is thinking")
+  wait_for_status(tab, "Dee is thinking")
   choose_rival(tab, "Walt")
   tab.reload()
   wait(5s)
@@ -182,15 +175,13 @@ test "a new match drops a bag that's in the air for good" {
 
 // These fold, shove and drag one another, so the least change to one would show in the rest.
 const crowded: List<Throw> = [
-  Throw { ..dropped_at(-30, 882), arc: 45 },
-  Throw { ..dropped_at(64, 947), arc: 60 },
+  throw_at(-30, 882, 45, :grippy),
+  throw_at(64, 947, 60, :grippy),
   dropped_at(10, 760),
-  Throw { spot: Spot { across: 0, along: 400 }, arc: 30, face: :slick },
-  Throw { spot: Spot { across: -20, along: 350 }, arc: 22, face: :slick },
+  throw_at(0, 400, 30, :slick),
+  throw_at(-20, 350, 22, :slick),
   in_hole,
 ]
-
-const key = storage_key
 
 test "a crowded round ends just the same, bead for bead, however it's reloaded" {
   set_time_limit(300s)
@@ -218,10 +209,8 @@ test "a crowded round ends just the same, bead for bead, however it's reloaded" 
 
   wait_for_turn(tab)
   expect (kept_text(tab), tallies(tab), look(tab)) == expected
-  expect wobbles().chunks(2).map(pair => (pair[0], pair[1])) == List.filled(6, (120, 150))
+  expect wobbles_in_pairs() == List.filled(6, (120, 150))
 }
-
-fn notices(tab: BrowserTab) -> List<Text> { tab.texts(role(:alert)) }
 
 test "what can't be read, or couldn't be a match, gives way to a new match and a notice" {
   set_time_limit(120s)
@@ -230,7 +219,7 @@ test "what can't be read, or couldn't be a match, gives way to a new match and a
   choose_rival(tab, "Walt")
   tab.store(
     :local,
-    key,
+    storage_key,
     each(
       `{oops`,
       kept_text(tab).replace(`"red_score":0`, `"red_score":99`),
@@ -239,7 +228,7 @@ test "what can't be read, or couldn't be a match, gives way to a new match and a
   )
 
   tab.reload()
-  expect notices(tab) == ["The old match couldn't be read. This one is new."]
+  expect notices(tab) == [unreadable_notice]
   expect names(tab) == ["You", "Dee"] and scores(tab) == ["0", "0"] and tallies(tab) == untouched
   if each(true, false) {
     tab.reload()
@@ -280,7 +269,7 @@ test "Steady hand is chosen for a match, and lasts through a reload and Play aga
 
   tab.click("Play again")
   take_turn(tab)
-  expect wobbles().chunks(2).map(pair => (pair[0], pair[1])) == List.filled(9, (120, 260))
+  expect wobbles_in_pairs() == List.filled(9, (120, 260))
   expect swing_news(tab) == []
 }
 

@@ -1,12 +1,9 @@
+import ./helpers { bags_after, throw_at }
 import ./scoring { Round, Side }
 
-fn dropped_at(places: [(Int, Int)]) -> List<Bag> {
-  var bags = List<Bag>()
-  for (across, along) in places {
-    bags = toss.play_out(bags, Throw { spot: Spot { across, along }, arc: 50, face: :grippy })
-  }
-
-  bags
+// The bags that are left by dropping one on each of these places.
+fn board_with(places: [(Int, Int)]) -> List<Bag> {
+  bags_after(places.map(((across, along)) => throw_at(across, along, 50, :grippy)))
 }
 
 fn choice(lying: [Bag], wobble: Wobble) -> Thought {
@@ -22,34 +19,34 @@ test "a shaky rival opens with a block, and a steady one goes for the hole" {
 }
 
 test "it doesn't block with the round's last bag" {
-  expect choice(dropped_at(List.filled(7, missed)), 150).plan.tactic != :block
+  expect choice(board_with(List.filled(7, missed)), 150).plan.tactic != :block
 }
 
 test "it goes over the other side's blocker, and doesn't push it in for them" {
-  expect choice(dropped_at([(0, 820)]), 80).plan.tactic == :over
+  expect choice(board_with([(0, 820)]), 80).plan.tactic == :over
 }
 
 test "it pushes its own blocker in" {
-  thought = choice(dropped_at([(0, 820), missed]), 150)
+  thought = choice(board_with([(0, 820), missed]), 150)
   expect thought.plan.tactic == :push and thought.pictured[0].lie == :in_hole
 }
 
 test "what it pictures is just what the same throw really does" {
-  lying = dropped_at([(20, 780)])
+  lying = board_with([(20, 780)])
   idea = each(plans(lying))
   expect imagine(lying, idea, 150, 0.3).pictured == toss.play_out(lying, idea.throw)
 }
 
 test "knocking the other side's bag in costs two, and staying on the board earns one" {
   shove = plan(:push, "", Vector { y: 0.5 }, 31, :slick)
-  expect imagine(dropped_at([(0, 820)]), shove, 0, 0.0).gain == -1.0
+  expect imagine(board_with([(0, 820)]), shove, 0, 0.0).gain == -1.0
 }
 
 test "its tries start true, and spread all around out to the edge of its wobble" (
   wobble: Wobble,
   turn: u8,
 ) {
-  aimed = Throw { spot: Spot { across: 30, along: 700 }, arc: 45, face: :slick }
+  aimed = throw_at(30, 700, 45, :slick)
   tries = tries_of(aimed, wobble, F64(turn) / 256.0)
   misses = tries.map(tried => tried.spot.local() - aimed.spot.local())
   reach = F64(wobble) / 1000.0
@@ -69,7 +66,7 @@ fn blues_lead(bags: [Bag], own: Int) -> Int {
 test "a plan's gain is the average of what its tries would do to the round's score" {
   set_time_limit(120s)
   lying =
-    dropped_at(each([(0, 820)][..], [(0, 990), (200, 300)][..], [(20, 700), missed, (0, 990)][..]))
+    board_with(each([(0, 820)][..], [(0, 990), (200, 300)][..], [(20, 700), missed, (0, 990)][..]))
   for idea in plans(lying) {
     leads = tries_of(idea.throw, 150, 0.3)
       .map(tried => blues_lead(toss.play_out(lying, tried), lying.size))
@@ -90,6 +87,6 @@ test "the lane's bonus is for its own bag left there, and not for a second or fo
     (List.filled(6, missed)[..], 1.8),
     (List.filled(7, missed)[..], 0.0),
   ] {
-    expect imagine(dropped_at(before), block, 0, 0.0).position.is_near(bonus, 1e-9)
+    expect imagine(board_with(before), block, 0, 0.0).position.is_near(bonus, 1e-9)
   }
 }

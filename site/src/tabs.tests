@@ -1,12 +1,13 @@
 // Several open pages, which all have the one match.
 import json
 import random
-import test_tabs { BrowserTab, css, role, wait }
+import test_tabs { BrowserTab, css, wait }
 import ./helpers {
-  Grip, NoWobble, advice, all_in, all_out, before_swings, canvas, come_down, dropped_at, fixed_whim,
-  hold, in_hole, kept_text, marked, match_after, on_grass, open_match, open_same_match,
-  open_with_steady_hand, open_with_swing, play_round, scores, status, storage_key, swing_news,
-  take_turn, tallies, untouched, wait_for_moment, wait_for_turn, wobbles,
+  Grip, NoWobble, advice, aims, all_in, all_out, before_swings, canvas, come_down, dropped_at,
+  fixed_whim, hold, in_hole, kept_text, marked, match_after, names, notices, on_grass, open_match,
+  open_same_match, open_with_steady_hand, open_with_swing, play_round, scores, status, storage_key,
+  swing_news, take_turn, tallies, unreadable_notice, untouched, wait_for_moment, wait_for_turn,
+  wobbles,
 }
 import ./kept { Kept }
 import ./luck { Luck }
@@ -174,7 +175,7 @@ test "the next throw in a match that's taken up has the aim that was last thrown
   fall_behind(tab, newer_match())
   come_back(tab)
   hold(tab, 900ms)
-  expect Luck.release.calls.map(call => call.args.aimed) == [Throw { ..in_hole, arc: 47 }]
+  expect aims() == [Throw { ..in_hole, arc: 47 }]
 }
 
 test "a rival can be chosen from a page that's behind, whatever was kept meanwhile" {
@@ -187,9 +188,9 @@ test "a rival can be chosen from a page that's behind, whatever was kept meanwhi
   tab.click("Walt")
   for _ in 0..2 {
     wait(5s)
-    expect tab.texts(css(".score span")) == ["You", "Walt"] and marked(tab) == "Steady hand"
+    expect names(tab) == ["You", "Walt"] and marked(tab) == "Steady hand"
     expect scores(tab) == ["0", "0"] and tallies(tab) == untouched and wobbles() == []
-    expect tab.count(role(:alert)) == 0
+    expect notices(tab) == []
     tab.reload()
   }
 }
@@ -202,7 +203,7 @@ test "a page that finds a swing kept throws it as interrupted, and replaces what
   fall_behind(tab, "oops")
   come_back(tab)
   wait(5s)
-  expect tab.count(role(:alert)) == 1 and tab.texts(css(".score span")) == ["You", "Dee"]
+  expect notices(tab) == [unreadable_notice] and names(tab) == ["You", "Dee"]
   expect tallies(tab) == untouched and wobbles() == [300]
 }
 

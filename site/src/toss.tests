@@ -1,20 +1,11 @@
 import random { Rng }
-import ./throwing { Arc, Face, Spot }
-
-fn throw_at(across: Int, along: Int, arc: Arc, face: Face) -> Throw {
-  Throw { spot: Spot { across, along }, arc, face }
-}
+import ./helpers { bags_after, throw_at }
+import ./throwing { Face, Spot }
 
 const slide = throw_at(0, 300, 35, :slick)
 const blocker = throw_at(0, 820, 45, :grippy)
 const hanger = throw_at(0, 890, 58, :grippy)
 const lob = throw_at(0, 990, 58, :grippy)
-
-fn bags_after(throws: [Throw]) -> List<Bag> {
-  var bags = List<Bag>()
-  for throw in throws { bags = play_out(bags, throw) }
-  bags
-}
 
 fn lies_after(throws: [Throw]) -> List<Lie> { bags_after(throws).map(thrown => thrown.lie) }
 

@@ -1,8 +1,8 @@
 import test_tabs { BrowserTab, TestColor, css, wait }
 import ../helpers {
-  Grip, NoWobble, blank_phone, canvas, come_down, dropped_at, hold, in_hole, load_page, on_grass,
-  open_with_steady_hand, open_with_swing, pixel_of, status, swing_news, take_turn, tallies,
-  wait_for_moment, wait_for_turn,
+  Grip, NoWobble, blank_phone, canvas, choose_rival, come_down, dropped_at, hold, in_hole,
+  load_page, on_grass, open_with_steady_hand, open_with_swing, pixel_of, status, swing_news,
+  take_turn, tallies, throw_at, wait_for_moment, wait_for_turn,
 }
 import ../luck { Luck }
 import ../throwing { Spot }
@@ -95,8 +95,7 @@ test "the rings show each side's aim, and are as wide as its wobble" {
   set_time_limit(120s)
   pale_blue = TestColor { r: 156, g: 200, b: 255 }
   tab = open_with_steady_hand()
-  tab.click("New match")
-  tab.click("June")
+  choose_rival(tab, "June")
   for _ in 0..3 { tab.press_in(canvas(), "right") }
   wait_for_paint()
   expect has_ring(tab, Spot { across: 60, along: 420 }, 120, white)
@@ -161,7 +160,7 @@ fn moment_seen(tab: BrowserTab, path: Flight) -> F64? {
 
 test "a bag is seen moving along its flight, and the others are seen where they lie" {
   set_time_limit(120s)
-  low = Throw { spot: Spot { across: 0, along: 500 }, arc: 20, face: :grippy }
+  low = throw_at(0, 500, 20, :grippy)
   path = Flight(low)
   far_left = dropped_at(-210, 900)
   tab = open_with_steady_hand()
