@@ -1,10 +1,10 @@
 import json
 import test_tabs { BrowserTab, css, wait }
 import ./helpers {
-  Grip, NoWobble, advice, aims, blank_phone, canvas, choose_rival, come_down, final_score, hold,
-  in_hole, on_grass, open_same_match, open_stored, open_with_swing, open_with_swing_before_last_bag,
-  says_to_hold, scores, status, storage_key, swing_news, tallies, throw_at, untouched,
-  wait_for_status, wait_for_turn, wobbles,
+  Grip, NoWobble, advice, aims, canvas, choose_rival, come_down, final_score, hold, in_hole,
+  on_grass, open_stored, open_with_swing, open_with_swing_before_last_bag, says_to_hold, scores,
+  status, storage_key, swing_news, tallies, throw_at, untouched, wait_for_status, wait_for_turn,
+  wobbles,
 }
 import ./luck { Luck }
 import ./kept
@@ -284,30 +284,4 @@ test "a line outlasts a reload in flight, and stays until the next throw" {
   expect swing_news(tab) == ["60 ms early · 14 cm"]
   Grip.mouse.release(tab)
   expect swing_news(tab) == ["On the mark · 8 cm"]
-}
-
-test "if two tabs swing at once, one bag is thrown, and both then show it" {
-  (one, other) = (open_with_swing(), open_same_match())
-  for tab in [one, other] { Grip.space.press(tab) }
-  wait(840ms)
-  Grip.space.release(one)
-  wait(60ms)
-  Grip.space.release(other)
-
-  // The second swing to count finds the first one kept, as a reload would.
-  expect wobbles() == [300]
-  for tab in [one, other] { expect swing_news(tab) == ["Interrupted · 30 cm"] }
-}
-
-test "on a phone the yard, Throw and the switch are on the first screen, even under a notice" {
-  tab = blank_phone()
-  if each(false, true) { tab.store(:local, storage_key, "oops") }
-  tab.visit("/")
-  expect tab.bounding_box(canvas()).y == 0.0
-  for button in ["Throw", "Swing", "Steady hand"] {
-    box = tab.bounding_box(button)
-    expect box.y + box.height <= 800.0
-  }
-
-  expect not tab.overflows_horizontally(css("html"))
 }

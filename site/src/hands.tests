@@ -1,10 +1,10 @@
-// Changing hands in the middle of a match.
+// Choosing a hand, for a new match or in the middle of one.
 import test_tabs { BrowserTab, css, wait }
 import ./helpers {
   Grip, NoWobble, advice, all_in, all_out, before_swings, canvas, choose_rival, come_down,
   dropped_at, final_score, hold, in_hole, kept_text, marked, names, notices, on_grass, open_stored,
   open_with_steady_hand, open_with_swing, play_round, says_to_hold, scores, status, swing_news,
-  take_turn, tallies, unreadable_notice, wait_for_status, wait_for_turn, wobbles,
+  take_turn, tallies, unreadable_notice, wait_for_status, wait_for_turn, wobbles, wobbles_in_pairs,
 }
 import ./luck { Luck }
 
@@ -76,6 +76,40 @@ test "the choice lasts through a reload and Play again, and New match starts at 
   expect marked(tab) == "Swing" and names(tab) == ["You", "Walt"]
   hold(tab, 900ms)
   expect wobbles().last() == 80
+}
+
+test "Steady hand is chosen for a match, and lasts through a reload and Play again" {
+  set_time_limit(300s)
+  tab = open_with_swing()
+  tab.click("New match")
+  expect tab.texts(css("dialog [aria-pressed=true]")) == ["Swing"]
+  tab.click("Steady hand")
+  tab.click("Walt")
+  for _ in 0..2 {
+    play_round(tab, all_in, all_out)
+    tab.click("Score the round")
+    tab.reload()
+  }
+
+  tab.click("Play again")
+  take_turn(tab)
+  expect wobbles_in_pairs() == List.filled(9, (120, 260))
+  expect swing_news(tab) == []
+}
+
+test "the hand that's chosen under New match is used only if a match starts" {
+  tab = open_with_steady_hand()
+  tab.click("New match")
+  tab.click("Swing")
+  tab.click("Keep playing")
+  tab.click("Throw")
+  tab.click("New match")
+  expect tab.texts(css("dialog [aria-pressed=true]")) == ["Steady hand"]
+  tab.click("Swing")
+  tab.click("Dee")
+  tab.reload()
+  hold(tab, 900ms)
+  expect wobbles() == [120, 80]
 }
 
 test "a round still waits to be scored after a change of hands" {

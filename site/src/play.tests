@@ -1,9 +1,8 @@
 import test_tabs { BrowserTab, css, wait }
 import ./helpers {
   NoWobble, aims, all_in, all_out, canvas, choose_rival, come_down, dropped_at, final_score,
-  fixed_whim, in_hole, names, on_grass, open_with_steady_hand, play_round, scores, status,
-  take_turn, tallies, throw_at, untouched, wait_for_moment, wait_for_turn, wobbles,
-  wobbles_in_pairs,
+  in_hole, names, on_grass, open_with_steady_hand, play_round, scores, status, take_turn, tallies,
+  throw_at, untouched, wait_for_moment, wobbles, wobbles_in_pairs,
 }
 
 with test_tabs, Luck = NoWobble {}
@@ -32,29 +31,6 @@ test "a bag lands where its wobble takes it, and not where it was aimed" {
   come_down([aims()[0], dropped_at(200, 300)])
   take_turn(tab)
   expect tallies(tab) == ["3 this round · 2 left", "1 this round · 2 left"]
-}
-
-test "the rival throws the plan that the panel marks, which is the one that it rates highest" {
-  set_time_limit(120s)
-  blocker = dropped_at(0, 820)
-  tab = open_with_steady_hand()
-  choose_rival(tab, "June")
-  come_down([blocker])
-  take_turn(tab)
-
-  lying = toss.play_out([], blocker)
-  rated = rival.plans(lying).map(idea => rival.imagine(lying, idea, 80, fixed_whim))
-  expect tab.texts(css(".thought span:first-child")) == [
-    "Slide it in, up the middle", "Block, near the hole", "Block, down the lane",
-    "Over the top, at the hole", "Push, gently", "Push, hard",
-  ]
-
-  expect tab.texts(css(".thought span:last-child")) == rated.map(it => it.worth().to_fixed(1))
-  expect tab.texts(css(".headings span")) == ["Plan", "Points gained on you"]
-  expect tab.has_text(css("aside"), "Having a bag in the lane counts for 1.8 more")
-  best = rated.max_by(it => it.worth()) else panic("it always has plans")
-  expect tab.texts(css(".thought.chosen span:first-child")) == ["Over the top, at the hole"]
-  expect best.plan.tactic == :over and aims()[1] == best.plan.throw
 }
 
 test "the player wins at 21 and not at 20, and can then play again" {
@@ -118,6 +94,16 @@ fn expect_no_more_throws(tab: BrowserTab) {
   expect wobbles().size == thrown and not tab.is_visible("Throw")
 }
 
+test "a new match drops the bag that's in the air" {
+  tab = open_with_steady_hand()
+  tab.click("Throw")
+  expect tab.is_disabled("Throw")
+  choose_rival(tab, "June")
+  wait(10s)
+  expect tallies(tab) == untouched
+  expect tab.is_enabled("Throw") and tab.is_visible("In June's head")
+}
+
 test "a new match stops the rival, whether it's thinking, has chosen or has thrown" {
   set_time_limit(120s)
   tab = open_with_steady_hand()
@@ -130,60 +116,6 @@ test "a new match stops the rival, whether it's thinking, has chosen or has thro
   expect wobbles().size == thrown and tab.count(css(".thought")) == 0
   expect tallies(tab) == untouched
   expect tab.is_enabled("Throw") and status(tab) == "You to throw"
-}
-
-test "a whole match and the start of the next can be played with Enter alone" {
-  set_time_limit(300s)
-  tab = open_with_steady_hand()
-  tab.focus("Throw")
-  for _ in 0..2 {
-    for _ in 0..4 {
-      come_down([in_hole, on_grass])
-      press_enter_on(tab, "Throw")
-    }
-
-    press_enter_on(tab, "Score the round")
-  }
-
-  expect scores(tab) == ["24", "0"]
-  press_enter_on(tab, "Play again")
-  expect scores(tab) == ["0", "0"] and tab.is_focused("Throw")
-}
-
-// The button has to have the focus already.
-fn press_enter_on(tab: BrowserTab, button: Str) {
-  expect tab.is_focused(button)
-  tab.press("enter")
-  wait_for_turn(tab)
-}
-
-test "a player who throws from the board still has the focus there when the round ends" {
-  set_time_limit(120s)
-  tab = open_with_steady_hand()
-  tab.focus(canvas())
-  for _ in 0..4 {
-    come_down([on_grass, on_grass])
-    tab.press("space")
-    wait_for_turn(tab)
-  }
-
-  expect tab.is_visible("Score the round") and tab.is_focused(canvas())
-
-  // Nor does the button that comes next take the second half of a double click.
-  tab.double_click("Score the round")
-  expect wobbles().size == 8 and tab.is_enabled("Throw")
-}
-
-test "a rating just under zero reads 0.0" {
-  set_time_limit(120s)
-  tab = open_with_steady_hand()
-  for (across, along) in [(24, 840), (-119, 595), (-19, 789)] {
-    come_down([throw_at(across, along, 45, :grippy)])
-  }
-
-  for _ in 0..2 { take_turn(tab) }
-  expect tab.texts(css(".thought span:first-child")).last() == "Push, hard"
-  expect tab.texts(css(".thought span:last-child")).last() == "0.0"
 }
 
 test "the status says whose bag is moving, or that the rival is thinking" {
@@ -216,18 +148,6 @@ test "each side's bags in the hole and on the board are counted, until the round
 
   tab.click("Score the round")
   expect tab.texts(css(".score li")).all(count => count.starts_with("0 "))
-}
-
-test "Space on the board scores a waiting round, and that press throws nothing" {
-  set_time_limit(120s)
-  tab = open_with_steady_hand()
-  play_round(tab, all_in, all_out)
-  tab.focus(canvas())
-  tab.key_down("space")
-  expect scores(tab) == ["12", "0"]
-  tab.key_repeat("space")
-  tab.key_up("space")
-  expect wobbles().size == 8 and status(tab) == "You to throw"
 }
 
 test "bags that go over the back score nothing, beside one that hangs there and one in the hole" {

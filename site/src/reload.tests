@@ -3,9 +3,9 @@ import test_tabs { BrowserTab, TestColor, css, wait }
 import ./helpers {
   NoWobble, aims, all_in, all_out, before_swings, canvas, choose_rival, come_down, dropped_at, hold,
   in_hole, kept_text, names, notices, on_grass, open_same_match, open_stored, open_with_steady_hand,
-  open_with_swing, pixel_of, play_round, scores, status, storage_key, swing_news, take_turn,
-  tallies, throw_at, unreadable_notice, untouched, wait_for_moment, wait_for_status, wait_for_turn,
-  wobbles, wobbles_in_pairs,
+  pixel_of, play_round, scores, status, storage_key, take_turn, tallies, throw_at,
+  unreadable_notice, untouched, wait_for_moment, wait_for_status, wait_for_turn, wobbles,
+  wobbles_in_pairs,
 }
 import ./flight { Flight }
 import ./luck { Luck }
@@ -252,40 +252,6 @@ test "if the browser won't keep the match, play goes on, and a reload doesn't go
   expect tallies(tab) == List.filled(2, "3 this round · 2 left") and notices(tab) == []
   tab.reload()
   expect names(tab) == ["You", "Dee"] and tallies(tab) == untouched and notices(tab) == []
-}
-
-test "Steady hand is chosen for a match, and lasts through a reload and Play again" {
-  set_time_limit(300s)
-  tab = open_with_swing()
-  tab.click("New match")
-  expect tab.texts(css("dialog [aria-pressed=true]")) == ["Swing"]
-  tab.click("Steady hand")
-  tab.click("Walt")
-  for _ in 0..2 {
-    play_round(tab, all_in, all_out)
-    tab.click("Score the round")
-    tab.reload()
-  }
-
-  tab.click("Play again")
-  take_turn(tab)
-  expect wobbles_in_pairs() == List.filled(9, (120, 260))
-  expect swing_news(tab) == []
-}
-
-test "the hand that's chosen under New match is used only if a match starts" {
-  tab = open_with_steady_hand()
-  tab.click("New match")
-  tab.click("Swing")
-  tab.click("Keep playing")
-  tab.click("Throw")
-  tab.click("New match")
-  expect tab.texts(css("dialog [aria-pressed=true]")) == ["Steady hand"]
-  tab.click("Swing")
-  tab.click("Dee")
-  tab.reload()
-  hold(tab, 900ms)
-  expect wobbles() == [120, 80]
 }
 
 test "a match that was kept before there were swings goes on where it was, with Steady hand" {

@@ -91,6 +91,19 @@ test "a bag that's swung in one tab comes down once, on its spot, in the other" 
   expect wobbles() == [300, 150]
 }
 
+test "if two tabs swing at once, one bag is thrown, and both then show it" {
+  (one, other) = (open_with_swing(), open_same_match())
+  for tab in [one, other] { Grip.space.press(tab) }
+  wait(840ms)
+  Grip.space.release(one)
+  wait(60ms)
+  Grip.space.release(other)
+
+  // The second swing to count finds the first one kept, as a reload would.
+  expect wobbles() == [300]
+  for tab in [one, other] { expect swing_news(tab) == ["Interrupted · 30 cm"] }
+}
+
 // Another page keeps this, and this one hears nothing of it.
 fn fall_behind(tab: BrowserTab, text: Str) { tab.store(:local, storage_key, text, is_heard: false) }
 

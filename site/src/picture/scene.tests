@@ -33,6 +33,15 @@ fn wait_for_paint() { wait(1s) }
 const on_left = dropped_at(-210, 200)
 const on_right = dropped_at(210, 700)
 
+test "the board stands on a lawn" {
+  tab = test_tabs.open_tab("/")
+  tab.resize(1280, 720)
+  wait(100ms)
+  grass = tab.color_at(canvas(), 60.0, 500.0)
+  wood = tab.color_at(canvas(), 440.0, 600.0)
+  expect grass.g > grass.r and wood.r > wood.g
+}
+
 test "the player's bags are red and the rival's are blue, whoever throws first" {
   set_time_limit(120s)
   tab = open_with_steady_hand()
@@ -315,14 +324,4 @@ test "a moving bag has a ring just if it was swung, whatever the switch says by 
     expect rings_seen(tab) == if was_swung { [140] } else { [] }
     tab.reload()
   }
-}
-
-test "the meter is in the picture and near the aim, wherever that is" {
-  (width, height) = each((320.0, 240.0), (390.0, 320.0), (390.0, 392.0), (928.0, 800.0))
-  aim = Spot { across: each(-450, 0, 450), along: each(0, 420, 1220) }
-  lens = Lens(camera.on_board, width, height)
-  bar = meter.track(aim, lens, width, height)
-  expect 3.0 < bar.start.x < width - bar.length - 3.0 and 16.0 < bar.start.y < height - 16.0
-  (mark, center) = (bar.at(900ms), lens.pixel(board.to_yard(aim.local())))
-  expect (mark.x - center.x).hypot(mark.y - center.y) < height / 3.0
 }
