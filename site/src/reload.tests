@@ -1,10 +1,10 @@
 // What a reload leaves of a match.
 import test_tabs { BrowserTab, TestColor, css, wait }
 import ./helpers {
-  NoWobble, aims, all_in, all_out, before_swings, canvas, choose_rival, come_down, dropped_at, hold,
-  in_hole, kept_text, names, notices, on_grass, open_same_match, open_stored, open_with_steady_hand,
-  pixel_of, play_round, scores, status, storage_key, take_turn, tallies, throw_at,
-  unreadable_notice, untouched, wait_for_moment, wait_for_status, wait_for_turn, wobbles,
+  Grip, NoWobble, aims, all_in, all_out, before_swings, canvas, choose_rival, come_down, dropped_at,
+  hold, in_hole, kept_text, names, notices, on_grass, open_same_match, open_stored,
+  open_with_steady_hand, pixel_of, play_round, scores, status, storage_key, take_turn, tallies,
+  throw_at, unreadable_notice, untouched, wait_for_moment, wait_for_status, wait_for_turn, wobbles,
   wobbles_in_pairs,
 }
 import ./flight { Flight }
@@ -237,6 +237,20 @@ test "what can't be read, or couldn't be a match, gives way to a new match and a
 
   hold(tab, 900ms)
   expect notices(tab) == [] and names(tab) == ["You", "Dee"] and wobbles() == [80]
+}
+
+test "that notice outlasts a short press, and goes once a swing counts or a match starts" {
+  tab = open_stored("oops")
+  hold(tab, 199ms)
+  expect notices(tab) == [unreadable_notice]
+  if each(true, false) {
+    Grip.mouse.press(tab)
+    wait(200ms)
+  } else {
+    choose_rival(tab, "Dee")
+  }
+
+  expect notices(tab) == []
 }
 
 test "if the browser won't keep the match, play goes on, and a reload doesn't go back a throw" {

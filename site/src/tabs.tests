@@ -3,11 +3,11 @@ import json
 import random
 import test_tabs { BrowserTab, css, wait }
 import ./helpers {
-  Grip, NoWobble, advice, aims, all_in, all_out, before_swings, canvas, come_down, dropped_at,
-  fixed_whim, hold, in_hole, kept_text, marked, match_after, names, notices, on_grass, open_match,
-  open_same_match, open_with_steady_hand, open_with_swing, play_round, scores, status, storage_key,
-  swing_news, take_turn, tallies, unreadable_notice, untouched, wait_for_moment, wait_for_turn,
-  wobbles,
+  Grip, NoWobble, advice, aims, all_in, all_out, before_swings, canvas, choose_rival, come_down,
+  dropped_at, fixed_whim, hold, in_hole, kept_text, marked, match_after, names, notices, on_grass,
+  open_match, open_same_match, open_with_steady_hand, open_with_swing, play_round, scores, status,
+  storage_key, swing_news, take_turn, tallies, throw_at, unreadable_notice, untouched,
+  wait_for_moment, wait_for_turn, wobbles,
 }
 import ./kept { Kept }
 import ./luck { Luck }
@@ -206,6 +206,40 @@ test "a rival can be chosen from a page that's behind, whatever was kept meanwhi
     expect notices(tab) == []
     tab.reload()
   }
+}
+
+test "a rival that's chosen from a page that's behind leaves its aim, but keeps the newer one" {
+  tab = open_with_swing()
+  aimed = throw_at(0, 990, 47, :grippy)
+  fall_behind(tab, each(newer_match(), json.encode(Kept { ..kept.fresh, mid_swing: aimed })))
+  choose_rival(tab, "Walt")
+  expect tab.value("Arc") == "36" and kept_match(tab).last_aim == aimed
+}
+
+test "choosing the hand that's marked keeps nothing, and catches up a page that's behind" {
+  tab = open_with_swing()
+  tab.click("Swing")
+  expect tab.stored(:local, storage_key) is none
+  fall_behind(tab, before_swings)
+  tab.click("Swing")
+  expect marked(tab) == "Steady hand" and kept_text(tab) == before_swings
+}
+
+test "a page that catches up on a change of hands alone still starts the turn over" {
+  set_time_limit(120s)
+  tab = open_with_steady_hand()
+  come_down([in_hole, on_grass])
+  tab.click("Throw")
+  if each(false, true) { wait_for_moment(() => tab.count(css(".thought")) == 2) } else { wait(3s) }
+  before = status(tab)
+  fall_behind(tab, json.encode(Kept { ..kept_match(tab), hand: :swing }))
+  come_back(tab)
+  expect marked(tab) == "Swing" and tab.count(css(".thought")) <= 1
+  wait(if before == "Dee is thinking" { 1400ms } else { 3s })
+  expect status(tab) == before
+  wait_for_turn(tab)
+  expect tab.count(css(".thought")) == 4 and wobbles() == [120, 150]
+  expect tallies(tab) == ["3 this round · 3 left", "0 this round · 3 left"]
 }
 
 test "a page that finds a swing kept throws it as interrupted, and replaces what it can't read" {
