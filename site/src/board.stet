@@ -13,6 +13,10 @@ pub const hole_radius = 0.076
 pub const deck_thickness = 0.02
 pub const frame_depth = 0.08
 
+// The wood is only as thick as the deck within this distance of the hole's middle. That's just the
+// board's shape, and needn't match `referee.under_hole_radius`.
+const thin_deck_radius = 2.5 * hole_radius
+
 const front_height = 0.08
 const back_height = 0.305
 pub const slope: F64 = ((back_height - front_height) / length).asin()
@@ -66,7 +70,7 @@ fn past_edges(local: Vector) -> Clearance {
 
 // The clearance as it's seen from the side, over the top or under the bottom.
 fn past_faces(local: Vector) -> Clearance {
-  is_near_hole = from_hole(local).length() < 2.5 * hole_radius
+  is_near_hole = from_hole(local).length() < thin_deck_radius
   thickness = if is_near_hole { deck_thickness } else { frame_depth }
   if local.z > -thickness / 2.0 {
     return Clearance { distance: local.z, away: Vector { z: 1.0 } }

@@ -38,6 +38,8 @@ pub fn bags_after(throws: [Throw]) -> List<Bag> {
   bags
 }
 
+pub fn lies_after(throws: [Throw]) -> List<Lie> { bags_after(throws).map(thrown => thrown.lie) }
+
 // The next throws are these, whatever is aimed.
 pub fn come_down(throws: [Throw]) {
   for throw in throws { Luck.release.answer_next(throw) }

@@ -2,11 +2,11 @@
 import json { Json }
 import ./bag { Bag }
 import ./contest { Match }
+import ./referee
 import ./rival { Rival }
 import ./scoring { Side }
 import ./swing { Hand, Timing }
 import ./throwing { Spot, Throw }
-import ./toss
 
 // The bags are kept bead by bead, so that opening the page neither plays them out again nor
 // disturbs them. `last_aim` is what the player chose for their last throw, before its wobble.
@@ -62,7 +62,7 @@ pub fn save(kept: Kept) -> Text? {
 fn Kept.is_possible(self) -> Bool {
   @game.goal == contest.usual_goal
     and @bags.map(thrown => thrown.lie) == @game.round.lies
-    and @bags.all(toss.could_be_left)
+    and @bags.all(referee.could_be_left)
     and @last_aim.spot.nearest_aim() == @last_aim.spot
     and (@in_air is not some(throw) or (@game.thrower() is not none and is_in_reach(throw.spot)))
     and (@mid_swing is not some(aimed) or (@can_swing() and aimed.spot.nearest_aim() == aimed.spot))

@@ -1,11 +1,11 @@
 // One bag's landing, from just above the board until everything is still. Nothing here is random,
 // and nothing knows who threw, so a toss plays out alike for either side, in the rival's head and
 // in a replay.
-import ./bag { Bag, Bead }
+import ./bag { Bag }
 import ./board
 import ./contact
 import ./flight { Flight }
-import ./scoring { Lie }
+import ./referee
 import ./throwing { Throw }
 import ./vector { Vector }
 
@@ -52,23 +52,6 @@ spec fn has_same_calls(before: [Bag], after: [Bag]) -> Bool {
   after.size == before.size and every i, was in before { after[i].lie == was.lie }
 }
 
-// Nobody loses a bag that's clear of the grass, or gets three for one that's still on top.
-spec fn is_fair_call(call: Lie, thrown: Bag) -> Bool {
-  match call {
-    :on_board => true
-    :removed => thrown.beads.any(bead => bead.position.z < bag.bead_radius + 0.002)
-    :in_hole => thrown.beads.all(bead => board.from_yard(bead.position).z < 0.0)
-  }
-}
-
-// Some of the bag is in the hole's opening or right over it, and has yet to pass the deck.
-spec fn is_at_the_hole(thrown: Bag) -> Bool {
-  thrown.beads.any(bead => {
-    place = board.from_yard(bead.position)
-    place.z >= -board.deck_thickness and board.from_hole(place).length() < board.hole_radius
-  })
-}
-
 // `lying` has the round's earlier bags, in the order that they were thrown.
 pub fn Toss.new(lying: [Bag], throw: Throw) -> Toss {
   claim identical(result.bags[..lying.size], lying) and result.bags.size == lying.size + 1
@@ -109,15 +92,18 @@ fn top_speed(bags: [Bag]) -> F64 { bags.map(thrown => thrown.top_speed()).max() 
 
 fn step(edit bags: [Bag], seconds: F64) {
   claim keeps_calls(old bags, bags)
-  claim every i, was in old bags { was.lie != :on_board or is_fair_call(bags[i].lie, bags[i]) }
+  claim every i, was in old bags {
+    was.lie != :on_board or referee.is_fair_call(bags[i].lie, bags[i])
+  }
+
   claim every thrown in bags { is_off_ground_or_out(thrown) }
 
   // The only way to three points is down through the hole.
   claim every i, was in old bags {
-    bags[i].lie != :in_hole or was.lie == :in_hole or is_at_the_hole(was)
+    bags[i].lie != :in_hole or was.lie == :in_hole or referee.is_at_the_hole(was)
   }
 
-  were_sinking = bags.map(is_sinking)
+  were_sinking = bags.map(referee.is_sinking)
   var contacts = contact.find_all(edit bags)
   for edit thrown in bags {
     if not thrown.is_moving { continue }
@@ -141,7 +127,7 @@ fn step(edit bags: [Bag], seconds: F64) {
     }
 
     if thrown.is_moving { move(edit thrown, seconds) }
-    thrown.lie = judge(thrown, were_sinking[i])
+    thrown.lie = referee.judge(thrown, were_sinking[i])
     if thrown.is_moving and thrown.lie != :on_board { fade(edit thrown, seconds) }
   }
 }
@@ -156,56 +142,6 @@ fn move(edit moving: Bag, seconds: F64) {
 fn fade(edit moving: Bag, seconds: F64) {
   moving.presence = max(0.0, moving.presence - seconds / fade_seconds)
   if moving.presence == 0.0 { moving.come_to_rest() }
-}
-
-// The referee's call, which is made on every bag after every step. A bag that falls off the back
-// can curl in under the hole, so where it is now doesn't tell how it got there.
-fn judge(thrown: Bag, was_sinking: Bool) -> Lie {
-  claim if thrown.lie != :on_board { result == thrown.lie }
-  claim if result == :on_board { not thrown.beads.any(bead => is_on_grass(bead.position)) }
-  claim if thrown.lie == :on_board { is_fair_call(result, thrown) }
-  claim if thrown.lie == :on_board and result == :in_hole {
-    was_sinking and board.from_hole(board.from_yard(thrown.center())).length() < 0.2
-  }
-
-  if thrown.lie != :on_board { return thrown.lie }
-  if thrown.beads.any(bead => is_on_grass(bead.position)) { return :removed }
-  if was_sinking and is_under_hole(thrown) { :in_hole } else { :on_board }
-}
-
-// Whether a landing could have left a bag like this. The lengths are generous, so that no real bag
-// is refused, and a number that isn't finite fails them.
-pub fn could_be_left(thrown: Bag) -> Bool {
-  center = thrown.center()
-  is_whole = thrown.beads.size == bag.bead_count and thrown.beads.all(bead => {
-    (bead.position - center).length() < 0.25 and bead.slick_way.length() < 1.01
-  })
-
-  is_at_rest = not thrown.is_moving and thrown.beads.all(bead => bead.velocity == Vector {})
-  if not is_whole or not is_at_rest or judge(thrown, true) != thrown.lie { return false }
-  if thrown.lie != :on_board { return 0.0 <= thrown.presence < 1.0 }
-  thrown.presence == 1.0 and board.clearance(center).distance < 0.4
-}
-
-fn is_on_grass(bead: Vector) -> Bool { bead.z < bag.bead_radius + 0.001 }
-
-fn is_below_deck(bead: Bead) -> Bool { board.from_yard(bead.position).z < -board.deck_thickness }
-
-// Whether some of the bag has yet to pass the deck, and all of that is within the hole's rim.
-fn is_sinking(thrown: Bag) -> Bool {
-  claim if result { is_at_the_hole(thrown) }
-
-  thrown.lie == :on_board
-    and thrown.beads.all(bead => {
-      is_below_deck(bead)
-        or board.from_hole(board.from_yard(bead.position)).length() < board.hole_radius
-    })
-    and not thrown.beads.all(is_below_deck)
-}
-
-fn is_under_hole(moving: Bag) -> Bool {
-  moving.beads.all(is_below_deck)
-    and board.from_hole(board.from_yard(moving.center())).length() < 2.5 * board.hole_radius
 }
 
 fn Toss.end_if_still(edit self) {

@@ -1,13 +1,12 @@
 import random { Rng }
-import ./helpers { bags_after, throw_at }
+import ./bag { Bead }
+import ./helpers { bags_after, lies_after, throw_at }
 import ./throwing { Face, Spot }
 
 const slide = throw_at(0, 300, 35, :slick)
 const blocker = throw_at(0, 820, 45, :grippy)
 const hanger = throw_at(0, 890, 58, :grippy)
 const lob = throw_at(0, 990, 58, :grippy)
-
-fn lies_after(throws: [Throw]) -> List<Lie> { bags_after(throws).map(thrown => thrown.lie) }
 
 fn place_of(thrown: Bag) -> Vector { board.from_yard(thrown.center()) }
 
@@ -19,19 +18,6 @@ test "a bag slides as far as a block with its face's friction would" {
 test "the slick face carries a bag into the hole from where the grippy face stops it" {
   expect lies_after([slide]) == [:in_hole]
   expect place_of(bags_after([Throw { ..slide, face: :grippy }])[0]).y < 0.35
-}
-
-test "a bag is removed if it falls short, misses the side or runs off the back" {
-  throw = each(
-    throw_at(0, -200, 22, :slick),
-    throw_at(420, 600, 45, :grippy),
-    throw_at(180, 700, 22, :slick),
-  )
-  expect lies_after([throw]) == [:removed]
-}
-
-test "a bag that lands on the front edge and droops to the grass is removed" {
-  expect lies_after([throw_at(0, 0, 55, :grippy)]) == [:removed]
 }
 
 test "a blocker stops a slide, but not a lob" {
@@ -76,15 +62,6 @@ test "a bag that has been removed is no longer seen, and isn't in the way of the
   expect bags[1] == bags[0]
 }
 
-test "a bag that touches the grass is removed, even if the board still holds the rest of it" {
-  var toss = Toss([], throw_at(0, 0, 55, :grippy))
-  while toss.bags[0].lie == :on_board and not toss.is_over { toss.tick() }
-  beads = toss.bags[0].beads
-  expect toss.bags[0].lie == :removed
-  expect (beads.map(bead => bead.position.z).min() else 1.0).is_near(0.015, 0.002)
-  expect beads.any(bead => board.from_yard(bead.position).z > 0.0 and bead.position.y > 0.0)
-}
-
 test "a crowded round comes to rest with no bag torn, sunk or left in the air" (seed: u32) {
   set_time_limit(120s)
   expect_sound_round(Spot { across: 0, along: 780 }, seed)
@@ -111,7 +88,7 @@ fn expect_sound_round(spot: Spot, seed: u32) {
     while not toss.is_over { tick_and_watch_the_hole(edit toss) }
     expect toss.seconds() < 6.0
     bags = toss.bags
-    expect bags.all(could_be_left)
+    expect bags.all(referee.could_be_left)
     expect bags.all(thrown => (thrown.presence > 0.0) == (thrown.lie == :on_board))
     expect_soundly_at_rest(bags.filter(thrown => thrown.lie == :on_board))
   }
@@ -149,12 +126,6 @@ fn expect_soundly_at_rest(lying: [Bag]) {
 fn gap_between(one: Bag, other: Bag) -> F64 {
   gaps = one.beads.flat_map(a => other.beads.map(b => (a.position - b.position).length() - 0.03))
   gaps.min() else 1.0
-}
-
-test "a bag that's shoved over the back is removed, though it comes down near the hole" {
-  expect lies_after([
-    throw_at(48, 1151, 57, :slick), throw_at(0, 620, 45, :grippy), throw_at(54, 1082, 32, :grippy),
-  ]) == [:removed, :on_board, :on_board]
 }
 
 // A moving bag at any tilt, which is over the back of the board or is falling behind it.
