@@ -1,7 +1,10 @@
 // Choosing the spot, the arc and the face.
 import random
 import test_tabs { BrowserTab, css }
-import ./helpers { NoWobble, aims, canvas, choose_rival, open_with_steady_hand, pixel_of, take_turn, tallies, wait_for_status }
+import ./helpers {
+  NoWobble, aims, canvas, choose_rival, open_with_steady_hand, pixel_of, take_turn, tallies,
+  wait_for_status,
+}
 import ./luck { Luck }
 import ./throwing { Face, Spot }
 

@@ -54,13 +54,7 @@ var is_canvas_wiped = false
 
 live aimed = Throw { spot: @spot, arc: @arc, face: @face }
 
-live shown = Scene {
-  camera: camera.on_board,
-  bags: seen_bags(),
-  guides: guides(),
-  ring: bare_ring(),
-  meter: swing_meter(),
-}
+live shown = Scene { bags: seen_bags(), guides: guides(), ring: bare_ring(), meter: swing_meter() }
 
 fn seen_bags() -> List<SeenBag> {
   var seen = List<SeenBag>()
@@ -83,7 +77,7 @@ fn guides() -> List<Guide> {
   }
 
   if play.can_throw {
-    best = if play.hand == :swing { swing.tightest } else { swing.steady_wobble }
+    best = if play.hand == :swing { swing.tightest_earned } else { swing.steady_wobble }
     return [Guide { throw: @aimed, wobble: best, color: "#fff" }]
   }
 
@@ -108,7 +102,7 @@ fn bare_ring() -> Ring? {
   }
 
   if play.hand != :swing or play.swinging is not none { return none }
-  Ring { aim: @spot, wobble: swing.widest }
+  Ring { aim: @spot, wobble: swing.widest_earned }
 }
 
 fn swing_meter() -> Meter? {

@@ -1,6 +1,9 @@
 // The page as a whole, with its own luck.
 import test_tabs { css }
-import ./helpers { blank_phone, canvas, choose_rival, open_with_steady_hand, scores, storage_key, take_turn, tallies, wait_for_status }
+import ./helpers {
+  blank_phone, canvas, choose_rival, open_with_steady_hand, scores, storage_key, take_turn, tallies,
+  wait_for_status,
+}
 
 with test_tabs
 

@@ -1,6 +1,11 @@
 import json
 import test_tabs { BrowserTab, css, wait }
-import ./helpers { Grip, NoWobble, advice, aims, canvas, choose_rival, come_down, final_score, hold, in_hole, on_grass, open_stored, open_with_swing, open_with_swing_before_last_bag, says_to_hold, scores, status, storage_key, swing_news, tallies, throw_at, untouched, wait_for_status, wait_for_turn, wobbles }
+import ./helpers {
+  Grip, NoWobble, advice, aims, canvas, choose_rival, come_down, final_score, hold, in_hole,
+  on_grass, open_stored, open_with_swing, open_with_swing_before_last_bag, says_to_hold, scores,
+  status, storage_key, swing_news, tallies, throw_at, untouched, wait_for_status, wait_for_turn,
+  wobbles,
+}
 import ./luck { Luck }
 import ./kept
 

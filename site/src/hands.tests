@@ -1,6 +1,11 @@
 // Choosing a hand, for a new match or in the middle of one.
 import test_tabs { BrowserTab, css, wait }
-import ./helpers { Grip, NoWobble, advice, all_in, all_out, before_swings, canvas, choose_rival, come_down, dropped_at, final_score, hold, in_hole, kept_text, marked, names, notices, on_grass, open_stored, open_with_steady_hand, open_with_swing, play_round, says_to_hold, scores, status, swing_news, take_turn, tallies, unreadable_notice, wait_for_status, wait_for_turn, wobbles, wobbles_in_pairs }
+import ./helpers {
+  Grip, NoWobble, advice, all_in, all_out, before_swings, canvas, choose_rival, come_down,
+  dropped_at, final_score, hold, in_hole, kept_text, marked, names, notices, on_grass, open_stored,
+  open_with_steady_hand, open_with_swing, play_round, says_to_hold, scores, status, swing_news,
+  take_turn, tallies, unreadable_notice, wait_for_status, wait_for_turn, wobbles, wobbles_in_pairs,
+}
 import ./luck { Luck }
 
 with test_tabs, Luck = NoWobble {}

@@ -74,9 +74,9 @@ fn Kept.can_swing(self) -> Bool { @game.thrower() == Side.red and @in_air is non
 // A bag that's thrown much further than this might never come down.
 fn is_in_reach(spot: Spot) -> Bool {
   aim = spot.nearest_aim()
-  widest = throwing.widest_wobble
-  aim.across - widest <= spot.across <= aim.across + widest
-    and aim.along - widest <= spot.along <= aim.along + widest
+  reach = throwing.wobble_ceiling
+  aim.across - reach <= spot.across <= aim.across + reach
+    and aim.along - reach <= spot.along <= aim.along + reach
 }
 
 fn read(text: Str) -> Kept? {

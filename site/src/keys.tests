@@ -1,6 +1,9 @@
 // Playing from the keyboard, with Steady hand. grip.tests has the keys that hold a swing.
 import test_tabs { BrowserTab, css }
-import ./helpers { NoWobble, aims, all_in, all_out, canvas, come_down, in_hole, on_grass, open_with_steady_hand, play_round, scores, status, tallies, throw_at, wait_for_status, wait_for_turn, wobbles }
+import ./helpers {
+  NoWobble, aims, all_in, all_out, canvas, come_down, in_hole, on_grass, open_with_steady_hand,
+  play_round, scores, status, tallies, throw_at, wait_for_status, wait_for_turn, wobbles,
+}
 import ./luck { Luck }
 import ./swing
 

@@ -5,6 +5,9 @@ import ./rival { Rival }
 import ./scoring { Side }
 import ./swing { Hand }
 
+const tightest_cm = swing.tightest_earned / 10
+const widest_cm = swing.widest_earned / 10
+
 fn news() -> Text {
   if play.game.winner() is some(side) { return "{play.name_of(side)} won the match!" }
   if play.game.thrower() is some(side) { return news_of_turn(side) }
@@ -99,7 +102,7 @@ pub view NewMatch() {
           }
         </div>
         <small class="muted">
-          "Time a swing for a wobble of {swing.tightest / 10} to {swing.widest / 10} cm, or throw "
+          "Time a swing for a wobble of {tightest_cm} to {widest_cm} cm, or throw "
           "with one press, within {swing.steady_wobble / 10} cm."
         </small>
         <h2>"Who will you play?"</h2>
@@ -131,9 +134,9 @@ pub view Help() {
     if play.hand == :swing {
       <small class="muted">
         "Your bag lands in the ring. Letting go on the mark, at {swing.mark.ms()} ms, earns "
-        "{swing.tightest / 10} cm, and each 10 ms early or late adds 1, up to {swing.widest / 10}. "
+        "{tightest_cm} cm, and each 10 ms early or late adds 1, up to {widest_cm}. "
         "A swing counts from {swing.counts_from.ms()} ms. If it's then cut off, or held for "
-        "{swing.longest.ms().with_commas()} ms, the bag goes within {swing.widest / 10} cm. "
+        "{swing.longest.ms().with_commas()} ms, the bag goes within {widest_cm} cm. "
         "To throw with one press, choose Steady hand on the switch, at any time."
       </small>
     } else {

@@ -1,5 +1,9 @@
 import test_tabs { BrowserTab, css, wait }
-import ./helpers { NoWobble, aims, all_in, all_out, canvas, choose_rival, come_down, dropped_at, final_score, in_hole, names, on_grass, open_with_steady_hand, play_round, scores, status, take_turn, tallies, throw_at, untouched, wait_for_moment, wobbles, wobbles_in_pairs }
+import ./helpers {
+  NoWobble, aims, all_in, all_out, canvas, choose_rival, come_down, dropped_at, final_score,
+  in_hole, names, on_grass, open_with_steady_hand, play_round, scores, status, take_turn, tallies,
+  throw_at, untouched, wait_for_moment, wobbles, wobbles_in_pairs,
+}
 
 with test_tabs, Luck = NoWobble {}
 

@@ -1,6 +1,12 @@
 // What a reload leaves of a match.
 import test_tabs { BrowserTab, TestColor, css, wait }
-import ./helpers { Grip, NoWobble, aims, all_in, all_out, before_swings, canvas, choose_rival, come_down, dropped_at, hold, in_hole, kept_text, names, notices, on_grass, open_same_match, open_stored, open_with_steady_hand, pixel_of, play_round, scores, status, storage_key, take_turn, tallies, throw_at, unreadable_notice, untouched, wait_for_moment, wait_for_status, wait_for_turn, wobbles, wobbles_in_pairs }
+import ./helpers {
+  Grip, NoWobble, aims, all_in, all_out, before_swings, canvas, choose_rival, come_down, dropped_at,
+  hold, in_hole, kept_text, names, notices, on_grass, open_same_match, open_stored,
+  open_with_steady_hand, pixel_of, play_round, scores, status, storage_key, take_turn, tallies,
+  throw_at, unreadable_notice, untouched, wait_for_moment, wait_for_status, wait_for_turn, wobbles,
+  wobbles_in_pairs,
+}
 import ./flight { Flight }
 import ./luck { Luck }
 import ./throwing { Spot, Throw }

@@ -25,8 +25,8 @@ pub table Tactic | label: Str {
 pub data Plan { tactic: Tactic, detail: Text, throw: Throw }
 
 // `gain` is the average change in the round's difference, and `position` is how much better placed
-// the rival's bags would be for the throws to come. `pictured` is the board if the throw is true.
-pub data Thought { plan: Plan, gain: F64, position: F64, pictured: List<Bag> }
+// the rival's bags would be for the throws to come.
+pub data Thought { plan: Plan, gain: F64, position: F64 }
 
 pub fn Thought.worth(self) -> F64 { @gain + @position }
 
@@ -79,16 +79,20 @@ fn tries_of(aimed: Throw, wobble: Wobble, whim: F64) -> List<Throw> {
   })
 }
 
+// The bags that each of those tries would leave.
+fn outcomes_of(lying: [Bag], aimed: Throw, wobble: Wobble, whim: F64) -> List<List<Bag>> {
+  tries_of(aimed, wobble, whim).map(tried => toss.play_out(lying, tried))
+}
+
 pub fn imagine(lying: [Bag], idea: Plan, wobble: Wobble, whim: F64) -> Thought {
   claim result.plan == idea
 
-  outcomes = tries_of(idea.throw, wobble, whim).map(tried => toss.play_out(lying, tried))
+  outcomes = outcomes_of(lying, idea.throw, wobble, whim)
   is_last_bag = lying.size + 1 == bags_per_round
   Thought {
     plan: idea,
     gain: average_change(lying, outcomes, points_of),
     position: if is_last_bag { 0.0 } else { average_change(lying, outcomes, bonus_of) },
-    pictured: outcomes[0],
   }
 }
 

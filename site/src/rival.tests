@@ -27,14 +27,16 @@ test "it goes over the other side's blocker, and doesn't push it in for them" {
 }
 
 test "it pushes its own blocker in" {
-  thought = choice(board_with([(0, 820), missed]), 150)
-  expect thought.plan.tactic == :push and thought.pictured[0].lie == :in_hole
+  lying = board_with([(0, 820), missed])
+  idea = choice(lying, 150).plan
+  if_true = outcomes_of(lying, idea.throw, 150, 0.0)[0]
+  expect idea.tactic == :push and if_true[0].lie == :in_hole
 }
 
 test "what it pictures is just what the same throw really does" {
   lying = board_with([(20, 780)])
   idea = each(plans(lying))
-  expect imagine(lying, idea, 150, 0.3).pictured == toss.play_out(lying, idea.throw)
+  expect outcomes_of(lying, idea.throw, 150, 0.3)[0] == toss.play_out(lying, idea.throw)
 }
 
 test "knocking the other side's bag in costs two, and staying on the board earns one" {

@@ -19,8 +19,9 @@ pub const counts_from = 200ms
 pub const mark = 900ms
 pub const longest = 1500ms
 
-pub const tightest = 80
-pub const widest = 300
+// The wobbles of the best swing and the worst.
+pub const tightest_earned = 80
+pub const widest_earned = 300
 
 // Only what began a swing can let it go.
 pub type Holder = pointer(id: Int) | key(code: Text)
@@ -63,8 +64,8 @@ pub fn cut_off(held: Duration) -> Timing? {
 pub fn Timing.wobble(self) -> Wobble {
   claim result == if self is :let_go(miss) { min(300, 80 + 10 * miss.abs()) } else { 300 }
 
-  :let_go(miss) = self else return widest
-  min(widest, tightest + 10 * miss.abs())
+  :let_go(miss) = self else return widest_earned
+  min(widest_earned, tightest_earned + 10 * miss.abs())
 }
 
 // A steady hand's throws have no timing.
@@ -78,7 +79,7 @@ pub fn earned_by(timing: Timing?) -> Wobble {
 pub fn wobble_at(held: Duration) -> Wobble {
   claim if let_go(held) is some(timing) { result == timing.wobble() }
 
-  let_go(held)?.wobble() else widest
+  let_go(held)?.wobble() else widest_earned
 }
 
 fn Timing.remark(self) -> Text {

@@ -2,7 +2,13 @@
 import json
 import random
 import test_tabs { BrowserTab, css, wait }
-import ./helpers { Grip, NoWobble, advice, aims, all_in, all_out, before_swings, canvas, choose_rival, come_down, dropped_at, fixed_whim, hold, in_hole, kept_text, marked, match_after, names, notices, on_grass, open_match, open_same_match, open_with_steady_hand, open_with_swing, play_round, scores, status, storage_key, swing_news, take_turn, tallies, throw_at, unreadable_notice, untouched, wait_for_moment, wait_for_turn, wobbles }
+import ./helpers {
+  Grip, NoWobble, advice, aims, all_in, all_out, before_swings, canvas, choose_rival, come_down,
+  dropped_at, fixed_whim, hold, in_hole, kept_text, marked, match_after, names, notices, on_grass,
+  open_match, open_same_match, open_with_steady_hand, open_with_swing, play_round, scores, status,
+  storage_key, swing_news, take_turn, tallies, throw_at, unreadable_notice, untouched,
+  wait_for_moment, wait_for_turn, wobbles,
+}
 import ./kept { Kept }
 import ./luck { Luck }
 import ./rival { Rival }

@@ -40,10 +40,12 @@ pub fn Throw.shifted(self, across: Int, along: Int) -> Throw {
   Throw { ..self, spot: Spot { across: @spot.across + across, along: @spot.along + along } }
 }
 
-pub const widest_wobble = 1000
+// This is far beyond what any side really has. It bounds the type below, and how far from an aim a
+// kept throw may be coming down.
+pub const wobble_ceiling = 1000
 
 // The furthest that a bag can come down from where it was aimed.
-pub type Wobble = Int where 0 <= it <= widest_wobble
+pub type Wobble = Int where 0 <= it <= wobble_ceiling
 
 // Whether a throw differs from the one that was meant only in its spot, and by no more than this.
 pub spec fn is_within_wobble(made: Throw, aimed: Throw, wobble: Int) -> Bool {

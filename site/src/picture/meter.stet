@@ -15,7 +15,7 @@ const margin = 22.0
 // The bar lies just in front of the widest ring, but never leaves the picture.
 pub fn track(aim: Spot, lens: Lens, width: F64, height: F64) -> Track {
   center = aim.local()
-  front = lens.pixel(on_deck(center.x, center.y - throwing.meters(swing.widest)))
+  front = lens.pixel(on_deck(center.x, center.y - throwing.meters(swing.widest_earned)))
   length = min(width / 2.0, 260.0)
   x = max(margin, min(front.x - length / 2.0, width - length - margin))
   Track { start: Pixel { x, y: min(front.y + 1.5 * margin, height - margin) }, length }

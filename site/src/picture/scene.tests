@@ -1,10 +1,13 @@
 import test_tabs { BrowserTab, TestColor, css, wait }
-import ../helpers { Grip, NoWobble, blank_phone, canvas, choose_rival, come_down, dropped_at, hold, in_hole, load_page, on_grass, open_with_steady_hand, open_with_swing, pixel_of, status, swing_news, take_turn, tallies, throw_at, wait_for_moment, wait_for_turn }
+import ../helpers {
+  Grip, NoWobble, blank_phone, canvas, choose_rival, come_down, dropped_at, hold, in_hole,
+  load_page, on_grass, open_with_steady_hand, open_with_swing, pixel_of, status, swing_news,
+  take_turn, tallies, throw_at, wait_for_moment, wait_for_turn,
+}
 import ../luck { Luck }
 import ../throwing { Spot }
 import ../toss
 import ../board
-import ../camera
 
 with test_tabs, Luck = NoWobble {}
 
