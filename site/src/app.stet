@@ -6,13 +6,16 @@ import ./luck { Chance, Luck }
 import ./panels
 import ./picture/bags { SeenBag }
 import ./picture/meter { Meter }
-import ./picture/scene { Guide, Ring, Scene }
+import ./picture/scene { Guide, Marks, Ring, Scene }
 import ./play
 import ./swing { Hand }
 import ./throwing { Arc, Spot, Throw }
 import ./contest
 
 with Luck = Chance {}
+
+const players_color = "#fff"
+const rivals_color = "#9cc8ff"
 
 // No handler can get around the claims on how a throw is made and recorded.
 claim never uses Luck.release except [play.pitch]
@@ -54,7 +57,7 @@ var is_canvas_wiped = false
 
 live aimed = Throw { spot: @spot, arc: @arc, face: @face }
 
-live shown = Scene { bags: seen_bags(), guides: guides(), ring: bare_ring(), meter: swing_meter() }
+live shown = Scene { bags: seen_bags(), marks: marks() }
 
 fn seen_bags() -> List<SeenBag> {
   var seen = List<SeenBag>()
@@ -65,52 +68,55 @@ fn seen_bags() -> List<SeenBag> {
   seen
 }
 
-fn guides() -> List<Guide> {
+fn marks() -> Marks {
   // During a swing, the ring is what letting go would earn.
   claim if play.swinging is some(held) and swing.let_go(held.held_at(@frame_time)) is some(timing) {
-    result.size == 1 and result[0].throw == held.aimed and result[0].wobble == timing.wobble()
+    result.guide is some(guide) and guide.throw == held.aimed and guide.wobble == timing.wobble()
   }
 
-  if play.swinging is some(held) {
-    wobble = swing.wobble_at(held.held_at(@frame_time))
-    return [Guide { throw: held.aimed, wobble, color: "#fff" }]
-  }
-
-  if play.can_throw {
-    best = if play.hand == :swing { swing.tightest_earned } else { swing.steady_wobble }
-    return [Guide { throw: @aimed, wobble: best, color: "#fff" }]
-  }
-
-  is_thinking =
-    play.game.thrower() == play.player.other() and play.bags.size == play.game.round.lies.size
-  if not is_thinking { return [] }
-  thought = play.thoughts.get(play.chosen else (play.thoughts.size - 1)) else return []
-  [Guide { throw: thought.plan.throw, wobble: play.opponent.wobble, color: "#9cc8ff" }]
-}
-
-// The widest ring before a swing, and the earned one after it.
-fn bare_ring() -> Ring? {
   // While a swung bag moves, the ring is the one that it was thrown with, whatever the hand is now.
-  claim if play.last_timing is not none and play.is_busy and play.game.thrower() == play.player {
-    result == Ring { aim: play.last_aim.spot, wobble: play.last_wobble }
+  claim if play.last_timing is not none and play.phase == :players_bag_moving {
+    result.ring == Ring { aim: play.last_aim.spot, wobble: play.last_wobble }
   }
 
-  if play.game.thrower() != play.player { return none }
-  if play.is_busy {
-    if play.last_timing is none { return none }
-    return Ring { aim: play.last_aim.spot, wobble: play.last_wobble }
+  of_phase = match play.phase {
+    :aiming if play.swinging is none => marks_of_aim()
+    :players_bag_moving => Marks { ring: earned_ring() }
+    :rival_thinking => Marks { guide: rivals_guide() }
+    :rivals_bag_moving if not play.is_throw_shown => Marks { guide: rivals_guide() }
+    else => Marks {}
   }
 
-  if play.hand != :swing or play.swinging is not none { return none }
-  Ring { aim: @spot, wobble: swing.widest_earned }
+  held = play.swinging else return of_phase
+  time = held.held_at(@frame_time)
+  guide = Guide { throw: held.aimed, wobble: swing.wobble_at(time), color: players_color }
+  Marks { ..of_phase, guide, meter: Meter { aim: held.aimed.spot, held: time } }
 }
 
-fn swing_meter() -> Meter? {
-  if play.swinging is some(held) {
-    return Meter { aim: held.aimed.spot, held: held.held_at(@frame_time) }
+fn marks_of_aim() -> Marks {
+  if play.hand == :steady {
+    return Marks {
+      guide: Guide { throw: @aimed, wobble: swing.steady_wobble, color: players_color },
+    }
   }
 
-  if play.hand == :swing and play.can_throw { Meter { aim: @spot, held: 0s } } else { none }
+  Marks {
+    guide: Guide { throw: @aimed, wobble: swing.tightest_earned, color: players_color },
+    ring: Ring { aim: @aimed.spot, wobble: swing.widest_earned },
+    meter: Meter { aim: @aimed.spot, held: 0s },
+  }
+}
+
+// A steady hand's bag has none.
+fn earned_ring() -> Ring? {
+  if play.last_timing is none { return none }
+  Ring { aim: play.last_aim.spot, wobble: play.last_wobble }
+}
+
+// The plan that the rival has chosen, or else the latest that it has rated.
+fn rivals_guide() -> Guide? {
+  thought = try play.thoughts.get(play.chosen else (play.thoughts.size - 1))
+  Guide { throw: thought.plan.throw, wobble: play.opponent.wobble, color: rivals_color }
 }
 
 fn aim_at(across: Int, along: Int) { @spot = Spot { across, along }.nearest_aim() }

@@ -37,6 +37,30 @@ pub const fresh = Kept {
   hand: :swing,
 }
 
+pub const player = Side.red
+
+// What the match is waiting for. A swing that's being held is a part of `aiming`.
+pub type Phase =
+  | aiming
+  | players_bag_moving
+  | rival_thinking
+  | rivals_bag_moving
+  | round_over
+  | won(Side)
+
+pub fn phase_of(game: Match, is_bag_moving: Bool) -> Phase {
+  claim (result == :aiming) == (game.thrower() == player and not is_bag_moving)
+  claim (result == :rival_thinking) == (game.thrower() == player.other() and not is_bag_moving)
+
+  if game.winner() is some(side) { return :won(side) }
+  thrower = game.thrower() else return :round_over
+  if thrower == player {
+    if is_bag_moving { :players_bag_moving } else { :aiming }
+  } else {
+    if is_bag_moving { :rivals_bag_moving } else { :rival_thinking }
+  }
+}
+
 const storage_key = "bags-on-the-board"
 
 pub fn stored_text() -> Text? { Storage.get(:local, storage_key) }

@@ -9,19 +9,19 @@ const tightest_cm = swing.tightest_earned / 10
 const widest_cm = swing.widest_earned / 10
 
 fn news() -> Text {
-  if play.game.winner() is some(side) { return "{play.name_of(side)} won the match!" }
-  if play.game.thrower() is some(side) { return news_of_turn(side) }
-  scorer = play.game.round.scorer() else return "The bags cancel out"
-  "{play.name_of(scorer)} took the round by {play.game.round.award(scorer)}"
+  match play.phase {
+    :aiming => "You to throw"
+    :players_bag_moving => "Your bag is moving"
+    :rival_thinking => "{play.opponent.title} is thinking"
+    :rivals_bag_moving => "{play.opponent.title}'s bag is moving"
+    :round_over => news_of_round()
+    :won(side) => "{play.name_of(side)} won the match!"
+  }
 }
 
-fn news_of_turn(side: Side) -> Text {
-  if side == play.player {
-    return if play.is_bag_moving { "Your bag is moving" } else { "You to throw" }
-  }
-
-  name = play.name_of(side)
-  if play.is_bag_moving { "{name}'s bag is moving" } else { "{name} is thinking" }
+fn news_of_round() -> Text {
+  scorer = play.game.round.scorer() else return "The bags cancel out"
+  "{play.name_of(scorer)} took the round by {play.game.round.award(scorer)}"
 }
 
 pub view Scoreboard() {

@@ -4,15 +4,13 @@ import worker
 import ./bag { Bag }
 import ./contest { Match }
 import ./flight { Flight }
-import ./kept { Kept }
+import ./kept { Kept, player }
 import ./luck { Luck }
 import ./rival { Rival, Thought }
 import ./scoring { Side }
 import ./swing { Hand, Holder, Swing, Timing }
 import ./throwing { Throw, Wobble }
 import ./toss { Toss }
-
-pub const player = Side.red
 
 // A landing is over in a blink, so it's shown at this share of its real speed.
 const landing_pace = 0.6
@@ -33,7 +31,7 @@ pub var last_aim = @opened.mid_swing else @opened.last_aim
 pub var last_timing = @opened.last_timing
 pub var thoughts: List<Thought> = []
 pub var chosen: Int? = none
-pub var is_busy = @opened.in_air is not none
+var is_busy = @opened.in_air is not none
 
 // A throw that has left the hand of the side whose turn it is, and hasn't been counted yet.
 var in_air = @opened.in_air
@@ -41,7 +39,10 @@ var in_air = @opened.in_air
 // The bags as they lay before that throw. The ones that are shown move with it.
 var bags_before = @opened.bags
 
-pub live is_bag_moving = @in_air is not none
+pub live phase = kept.phase_of(@game, @in_air is not none)
+
+// A throw is shown only from its second frame.
+pub live is_throw_shown = @bags.size > @game.round.lies.size
 
 pub var swinging: Swing? = none
 

@@ -15,7 +15,10 @@ pub data Guide { throw: Throw, wobble: Wobble, color: Text }
 // A circle that one of the player's bags may come down in, with no arc to it.
 pub data Ring { aim: Spot, wobble: Wobble }
 
-pub data Scene { bags: List<SeenBag>, guides: List<Guide>, ring: Ring?, meter: Meter? }
+// What's drawn over the yard to show a throw.
+pub data Marks { guide: Guide? = none, ring: Ring? = none, meter: Meter? = none }
+
+pub data Scene { bags: List<SeenBag>, marks: Marks }
 
 pub fn Scene.draw(self, pen: CanvasRenderingContext2D, width: F64, height: F64) {
   brush = Brush { pen, lens: Lens(camera.on_board, width, height), width, height }
@@ -23,12 +26,12 @@ pub fn Scene.draw(self, pen: CanvasRenderingContext2D, width: F64, height: F64) 
   pen.line_cap = :round
   backyard.draw(brush)
   bags.draw_with_board(brush, @bags)
-  for guide in @guides { draw_guide(brush, guide) }
-  if @ring is some(bare) {
+  if @marks.guide is some(guide) { draw_guide(brush, guide) }
+  if @marks.ring is some(bare) {
     stroke_edged(brush, [circle_of(bare.aim, bare.wobble)], "#fff")
   }
 
-  if @meter is some(bar) { bar.draw(brush) }
+  if @marks.meter is some(bar) { bar.draw(brush) }
 }
 
 // Shows the end of the arc, the circle that the bag will land in, and its slide on a bare board.
