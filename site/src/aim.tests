@@ -1,4 +1,3 @@
-// Choosing the spot, the arc and the face.
 import random
 import test_tabs { BrowserTab, css }
 import ./helpers {
