@@ -4,6 +4,7 @@ import ./play
 import ./rival { Rival }
 import ./scoring { Side }
 import ./swing { Hand }
+import ./thinking
 
 const tightest_cm = swing.tightest_earned / 10
 const widest_cm = swing.widest_earned / 10
@@ -70,11 +71,11 @@ pub view RivalsHead() {
       "and rates it by the points that it gains on you, on average. Having a bag in the lane "
       "counts for {rival.lane_bonus} more, until the round's last throw."
     </small>
-    if not play.thoughts.is_empty() {
+    if not thinking.thoughts.is_empty() {
       <p class="headings muted"><span>"Plan"</span><span>"Points gained on you"</span></p>
     }
-    for i, thought in play.thoughts key i {
-      <p class="thought" class.chosen={play.chosen == i}>
+    for i, thought in thinking.thoughts key i {
+      <p class="thought" class.chosen={thinking.chosen == i}>
         <span>"{thought.plan.tactic.label}, {thought.plan.detail}"</span>
         <span>{thought.worth().round_to(1).to_fixed(1)}</span>
       </p>

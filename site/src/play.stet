@@ -1,19 +1,17 @@
 // The match that's being played, and the steps that move it on.
 import browser
-import worker
 import ./bag { Bag }
 import ./contest { Match }
 import ./flight { Flight }
 import ./kept { Kept, player }
 import ./luck { Luck }
-import ./rival { Rival, Thought }
+import ./motion
+import ./rival { Rival }
 import ./scoring { Side }
 import ./swing { Hand, Holder, Swing, Timing }
+import ./thinking
 import ./throwing { Throw, Wobble }
 import ./toss { Toss }
-
-// A landing is over in a blink, so it's shown at this share of its real speed.
-const landing_pace = 0.6
 
 // The kept match as this page last read it or wrote it. Any other text there is another page's.
 var known_text = kept.stored_text()
@@ -29,20 +27,12 @@ pub var game = @opened.game
 pub var bags = @opened.bags
 pub var last_aim = @opened.mid_swing else @opened.last_aim
 pub var last_timing = @opened.last_timing
-pub var thoughts: List<Thought> = []
-pub var chosen: Int? = none
 var is_busy = @opened.in_air is not none
 
 // A throw that has left the hand of the side whose turn it is, and hasn't been counted yet.
 var in_air = @opened.in_air
 
-// The bags as they lay before that throw. The ones that are shown move with it.
-var bags_before = @opened.bags
-
 pub live phase = kept.phase_of(@game, @in_air is not none)
-
-// A throw is shown only from its second frame.
-pub live is_throw_shown = @bags.size > @game.round.lies.size
 
 pub var swinging: Swing? = none
 
@@ -62,10 +52,10 @@ var turn_began = 0.0
 pub var is_stand_in = false
 
 // Between throws, the bags that are shown are the ones that are counted.
-tested claim @is_busy or @bags.map(thrown => thrown.lie) == @game.round.lies
+tested claim @in_air is not none or motion.bags is none
 
 // During one, those are the bags that it was thrown among.
-tested claim @in_air is none or @bags_before.map(thrown => thrown.lie) == @game.round.lies
+tested claim @bags.map(thrown => thrown.lie) == @game.round.lies
 
 pub live can_throw = not @is_busy and @game.thrower() == player
 
@@ -116,7 +106,6 @@ fn take_up() {
   @game = @opened.game
   clear_board()
   @bags = @opened.bags
-  @bags_before = @opened.bags
   @last_aim = @opened.mid_swing else @opened.last_aim
   @last_timing = @opened.last_timing
   @in_air = @opened.in_air
@@ -166,22 +155,19 @@ fn keep(is_move: Bool = true) {
   claim last kept.save(saved) returned _
     and saved.opponent == @opponent
     and saved.game == @game
-    and identical(saved.bags, if @in_air is none { @bags } else { @bags_before })
+    and identical(saved.bags, @bags)
     and saved.last_aim == @last_aim
     and saved.in_air == @in_air
     and saved.hand == @hand
     and saved.last_timing == @last_timing
     and saved.mid_swing == @mid_swing
 
-  // Callers need this to tell which bags were kept.
-  claim @in_air == old @in_air
-
   if is_behind() { panic("a page has to catch up before it keeps anything") }
   if is_move { @is_stand_in = false }
   @known_text = kept.save(Kept {
     opponent: @opponent,
     game: @game,
-    bags: if @in_air is none { @bags } else { @bags_before },
+    bags: @bags,
     last_aim: @last_aim,
     in_air: @in_air,
     hand: @hand,
@@ -221,14 +207,14 @@ pub fn change_hand(hand: Hand) {
   claim carry_on never called
   claim had_to_catch_up()
     or (@game == old @game and identical(@bags, old @bags) and @is_busy == old @is_busy)
-  claim had_to_catch_up() or (@in_air == old @in_air and identical(@bags_before, old @bags_before))
+  claim had_to_catch_up() or (@in_air == old @in_air and identical(motion.bags, old motion.bags))
   claim had_to_catch_up() or (identical(@swinging, old @swinging) and @mid_swing == old @mid_swing)
   claim had_to_catch_up() or @last_timing == old @last_timing
 
   // Nor would a reload find any of them changed.
   claim before kept.save(saved) {
     saved.game == old @game
-      and identical(saved.bags, if old @in_air is none { old @bags } else { old @bags_before })
+      and identical(saved.bags, old @bags)
       and saved.in_air == old @in_air
       and saved.mid_swing == old @mid_swing
   }
@@ -370,8 +356,8 @@ pub fn score_round() {
 
 fn clear_board() {
   @bags = []
-  @thoughts = []
-  @chosen = none
+  motion.clear()
+  thinking.forget()
 }
 
 // Makes the player's throw with the wobble that its timing earned, if there is one, or finishes one
@@ -381,8 +367,8 @@ action carry_on(aimed: Throw?, against: Rival, in_air: Throw? = none, timing: Ti
 
   // Each side throws what it chose, with the wobble that's stated for it.
   claim before Luck.release(throw, wobble) {
-    if think called {
-      wobble == against.wobble and last think(against) returned reply and throw == reply
+    if thinking.think called {
+      wobble == against.wobble and last thinking.think(against) returned reply and throw == reply
     } else {
       wobble == swing.earned_by(timing) and throw == aimed
     }
@@ -390,7 +376,7 @@ action carry_on(aimed: Throw?, against: Rival, in_air: Throw? = none, timing: Ti
 
   // Neither side throws twice: only the player's bag, if there is one, goes before the rival's.
   claim before Luck.release(_, _) {
-    Luck.release.calls.size == if think called and aimed is not none { 1 } else { 0 }
+    Luck.release.calls.size == if thinking.think called and aimed is not none { 1 } else { 0 }
   }
 
   // A throw that was kept in the air is flown as it was, among the same bags, before any other.
@@ -405,7 +391,7 @@ action carry_on(aimed: Throw?, against: Rival, in_air: Throw? = none, timing: Ti
     if in_air is some(throw) { await fly(throw, @bags) }
     if aimed is some(throw) { await pitch(throw, swing.earned_by(timing)) }
     if @game.thrower() == player.other() {
-      reply = await think(against)
+      reply = await thinking.think(against, @bags)
       await make_sure_of_match()
       await pitch(reply, against.wobble)
     }
@@ -416,27 +402,6 @@ action carry_on(aimed: Throw?, against: Rival, in_air: Throw? = none, timing: Ti
 
   @is_busy = false
   @turn_began = now()
-}
-
-fn think(against: Rival) -> Throw {
-  claim any rival.choose(rated) returned best { result == rated[best].plan.throw }
-
-  @thoughts = []
-  @chosen = none
-  lying = @bags
-  wobble = against.wobble
-  whim = Luck.whim()
-  for idea in rival.plans(lying) {
-    found = await worker.run(() => rival.imagine(lying, idea, wobble, whim))
-    @thoughts.push(found else rival.imagine(lying, idea, wobble, whim))
-    await sleep(200ms)
-  }
-
-  best = rival.choose(@thoughts)
-  throw = @thoughts[best].plan.throw
-  @chosen = best
-  await sleep(700ms)
-  throw
 }
 
 // Both sides throw through this, and differ only in their wobble.
@@ -457,7 +422,6 @@ fn pitch(aimed: Throw, wobble: Wobble) {
   lying = @bags
   throw = Luck.release(aimed, wobble)
   @in_air = throw
-  @bags_before = lying
   keep()
   await fly(throw, lying)
 }
@@ -484,25 +448,11 @@ fn fly(throw: Throw, take lying: List<Bag>) {
   // It's left uncounted only if another page has changed the match.
   claim if fails { last is_behind returned true }
 
-  path = Flight(throw)
-  var landing = Toss(lying, throw), seconds = 0.0
-  var last_frame = await Window.next_frame()
-  while not landing.is_over {
-    invariant not landing.is_over or any Toss.tick(landed) returned _ { identical(landed, landing) }
-
-    now = await Window.next_frame()
-
-    // A hidden tab gets no frames, so a long gap counts as a short one.
-    seconds += min(now - last_frame, 500.0) / 1000.0
-    last_frame = now
-    due = (seconds - path.handover_time()) * landing_pace
-    while not landing.is_over and landing.seconds() < due { landing.tick() }
-
-    @bags = if due < 0.0 { lying + [path.bag_at(seconds)] } else { landing.bags }
-  }
-
+  left = await motion.fly(throw, lying)
   await make_sure_of_match()
-  @game.record_throw(landing.bags.map(thrown => thrown.lie))
+  motion.clear()
+  @game.record_throw(left.map(thrown => thrown.lie))
+  @bags = left
   @in_air = none
   keep()
 }

@@ -1,11 +1,8 @@
-// What the rival's panel shows as it thinks.
 import test_tabs { css }
 import ./helpers {
   NoWobble, aims, choose_rival, come_down, dropped_at, fixed_whim, open_with_steady_hand, take_turn,
   throw_at,
 }
-import ./luck { Luck }
-import ./rival
 import ./toss
 
 with test_tabs, Luck = NoWobble {}

@@ -1,10 +1,12 @@
 // What the yard shows of the match: its bags, and the marks of the throw at hand.
 import ./aim
+import ./motion
 import ./picture/bags { SeenBag }
 import ./picture/meter { Meter }
 import ./picture/scene { Guide, Marks, Ring, Scene }
 import ./play
 import ./swing
+import ./thinking
 
 const players_color = "#fff"
 const rivals_color = "#9cc8ff"
@@ -21,7 +23,7 @@ pub fn begin_frame(time: F64) {
 
 fn seen_bags() -> List<SeenBag> {
   var seen = List<SeenBag>()
-  for i, thrown in play.bags {
+  for i, thrown in (motion.bags else play.bags) {
     seen.push(SeenBag { bag: thrown, side: play.game.round.owner(i) })
   }
 
@@ -43,7 +45,8 @@ fn marks() -> Marks {
     :aiming if play.swinging is none => marks_of_aim()
     :players_bag_moving => Marks { ring: earned_ring() }
     :rival_thinking => Marks { guide: rivals_guide() }
-    :rivals_bag_moving if not play.is_throw_shown => Marks { guide: rivals_guide() }
+    // The guide stays until the bag's first frame.
+    :rivals_bag_moving if motion.bags is none => Marks { guide: rivals_guide() }
     else => Marks {}
   }
 
@@ -73,8 +76,7 @@ fn earned_ring() -> Ring? {
   Ring { aim: play.last_aim.spot, wobble: play.last_wobble }
 }
 
-// The plan that the rival has chosen, or else the latest that it has rated.
 fn rivals_guide() -> Guide? {
-  thought = try play.thoughts.get(play.chosen else (play.thoughts.size - 1))
+  thought = try thinking.in_mind
   Guide { throw: thought.plan.throw, wobble: play.opponent.wobble, color: rivals_color }
 }
