@@ -1,7 +1,6 @@
 // The player's next throw, and the drag on the yard that aims it.
 import ./camera { Lens, Pixel }
 import ./kept
-import ./play
 import ./throwing { Spot, Throw }
 
 // How far an arrow key moves the aim, in millimeters.
@@ -12,12 +11,7 @@ pub var aimed = kept.fresh.last_aim
 // The id of the pointer that began the drag that's under way.
 var dragger: Int? = none
 
-// A match that's opened or taken up brings the aim that was last thrown in it.
-task follow_match {
-  restart on play.times_caught_up
-
-  @aimed = play.last_aim
-}
+pub fn set(throw: Throw) { @aimed = throw }
 
 fn aim_at(spot: Spot) { @aimed.spot = spot.nearest_aim() }
 

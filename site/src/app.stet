@@ -4,26 +4,33 @@ import ./aim
 import ./contest
 import ./controls
 import ./grip
+import ./keeping
 import ./keys
 import ./luck { Chance, Luck }
+import ./motion
 import ./painting
 import ./panels
 import ./play
 
 with Luck = Chance {}
 
-// No handler can get around the claims on how a throw is made and recorded.
-claim never uses Luck.release except [play.pitch]
-claim never uses contest.Match.record_throw except [play.fly]
-claim never uses play.pitch except [play.carry_on]
-claim never uses play.fly except [play.carry_on]
+// No handler can get around the claims on how a throw is made, shown and recorded.
+claim never uses Luck.release except [play.release]
+claim never uses play.release except [play.throw_bag, play.rivals_turn]
+claim never uses motion.fly except [play.land_bag]
+claim never uses contest.Match.record_throw except [play.land_bag]
 
 // Nor can one make the player's throw or end a swing, except in these ways.
-claim never uses play.throw_bag except [play.end_swing, play.throw_steadily, play.pick_up]
+claim never uses play.throw_bag except [play.end_swing, play.throw_steadily, play.open_kept_match]
 claim never uses play.end_swing except [play.let_go, play.cut_off, play.time_swing]
 
-// Nor can one keep anything but the whole match as it stands.
-claim never uses Storage.set except [play.keep]
+// Nor can one keep anything but the whole match, or change that except by these steps.
+claim never uses Storage.set except [keeping.change]
+
+claim never uses keeping.change except [
+  play.throw_bag, play.rivals_turn, play.land_bag, play.score_round, play.change_hand,
+  play.keep_swing, play.end_swing, play.replace_match,
+]
 
 // Nor can one aim with the pointer, except in a drag.
 claim never uses aim.point except [aim.drag]
@@ -35,7 +42,7 @@ view Page() {
     on.mount={
       grip.watch_for_keys()
       grip.watch_for_leaving()
-      play.watch_for_return()
+      keeping.watch_for_return()
     }
     on.pointerup={grip.lift(event)}
     on.pointercancel={grip.cancel(event)}

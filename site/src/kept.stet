@@ -48,16 +48,18 @@ pub type Phase =
   | round_over
   | won(Side)
 
-pub fn phase_of(game: Match, is_bag_moving: Bool) -> Phase {
-  claim (result == :aiming) == (game.thrower() == player and not is_bag_moving)
-  claim (result == :rival_thinking) == (game.thrower() == player.other() and not is_bag_moving)
+pub fn Kept.phase(self) -> Phase {
+  claim (result == :aiming) == (@game.thrower() == player and @in_air is none)
+  claim (result == :players_bag_moving) == (@game.thrower() == player and @in_air is not none)
+  claim (result == :rival_thinking) == (@game.thrower() == player.other() and @in_air is none)
+  claim (result == :round_over) == @game.round.is_complete()
 
-  if game.winner() is some(side) { return :won(side) }
-  thrower = game.thrower() else return :round_over
+  if @game.winner() is some(side) { return :won(side) }
+  thrower = @game.thrower() else return :round_over
   if thrower == player {
-    if is_bag_moving { :players_bag_moving } else { :aiming }
+    if @in_air is none { :aiming } else { :players_bag_moving }
   } else {
-    if is_bag_moving { :rivals_bag_moving } else { :rival_thinking }
+    if @in_air is none { :rival_thinking } else { :rivals_bag_moving }
   }
 }
 
@@ -93,7 +95,7 @@ fn Kept.is_possible(self) -> Bool {
 }
 
 // A swing goes on after a change of hands, so it may be kept with either.
-fn Kept.can_swing(self) -> Bool { @game.thrower() == Side.red and @in_air is none }
+fn Kept.can_swing(self) -> Bool { @phase() == :aiming }
 
 // A bag that's thrown much further than this might never come down.
 fn is_in_reach(spot: Spot) -> Bool {

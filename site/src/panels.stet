@@ -1,5 +1,6 @@
 // What the page says about the match.
 import widgets/dialog
+import ./keeping
 import ./play
 import ./rival { Rival }
 import ./scoring { Side }
@@ -49,7 +50,7 @@ pub view Scoreboard() {
 
 pub view SwingNews() {
   <div class="swing-news" aria-live="polite">
-    if play.last_timing is some(timing) { <p>{timing.line()}</p> }
+    if keeping.current.last_timing is some(timing) { <p>{timing.line()}</p> }
     if play.was_too_short { <p class="hint">"Hold to swing, and let go on the mark"</p> }
   </div>
 }
@@ -110,7 +111,7 @@ pub view NewMatch() {
         for choice in Rival.all {
           <button
             on.click={
-              play.start(choice, @hand)
+              play.new_match(choice, @hand)
               @is_open = false
             }
           >

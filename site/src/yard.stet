@@ -1,5 +1,6 @@
 // What the yard shows of the match: its bags, and the marks of the throw at hand.
 import ./aim
+import ./keeping
 import ./motion
 import ./picture/bags { SeenBag }
 import ./picture/meter { Meter }
@@ -23,7 +24,7 @@ pub fn begin_frame(time: F64) {
 
 fn seen_bags() -> List<SeenBag> {
   var seen = List<SeenBag>()
-  for i, thrown in (motion.bags else play.bags) {
+  for i, thrown in (motion.bags else keeping.current.bags) {
     seen.push(SeenBag { bag: thrown, side: play.game.round.owner(i) })
   }
 
@@ -37,8 +38,8 @@ fn marks() -> Marks {
   }
 
   // While a swung bag moves, the ring is the one that it was thrown with, whatever the hand is now.
-  claim if play.last_timing is not none and play.phase == :players_bag_moving {
-    result.ring == Ring { aim: play.last_aim.spot, wobble: play.last_wobble }
+  claim if keeping.current.last_timing is not none and play.phase == :players_bag_moving {
+    result.ring == Ring { aim: keeping.current.last_aim.spot, wobble: play.last_wobble }
   }
 
   of_phase = match play.phase {
@@ -72,8 +73,8 @@ fn marks_of_aim() -> Marks {
 
 // A steady hand's bag has none.
 fn earned_ring() -> Ring? {
-  if play.last_timing is none { return none }
-  Ring { aim: play.last_aim.spot, wobble: play.last_wobble }
+  if keeping.current.last_timing is none { return none }
+  Ring { aim: keeping.current.last_aim.spot, wobble: play.last_wobble }
 }
 
 fn rivals_guide() -> Guide? {
