@@ -48,7 +48,7 @@ pub fn change(step: fn(edit Kept)) {
   claim before kept.save(_) { last is_behind returned false }
 
   claim if was_behind() {
-    @has_to_open
+    @has_to_open and identical(@current, old @current)
   } else {
     last kept.save(saved) returned _ and identical(saved, @current)
   }

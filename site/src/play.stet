@@ -1,6 +1,7 @@
 // The steps of a round: each side's throw, its landing, and the scoring.
 import browser
 import ./aim
+import ./bag { Bag }
 import ./contest { Match }
 import ./keeping { was_behind }
 import ./kept { Kept, player }
@@ -18,15 +19,16 @@ pub live hand = keeping.current.hand
 pub live phase = keeping.current.phase()
 pub live can_throw = @phase == :aiming
 
-// The wobble of the player's last throw, which is also the one that its ring shows.
-pub live last_wobble = swing.earned_by(keeping.current.last_timing)
-
 // A busy page can hear of a press well after it began, so its time is compared with this.
 pub var turn_began = 0.0
 
 // The bags that are kept are the ones that are counted, and between throws those are shown.
 tested claim keeping.current.bags.map(thrown => thrown.lie) == @game.round.lies
 tested claim keeping.current.in_air is not none or motion.bags is none
+
+// Nothing calls these tasks, so a step only has to change the match, and play goes on from there.
+tested claim land_bag.running == (keeping.current.in_air is not none)
+tested claim rivals_turn.running == (@phase == :rival_thinking)
 
 pub fn name_of(side: Side) -> Text {
   if side == player { "You" } else { @opponent.title }
@@ -42,7 +44,8 @@ pub fn throw_bag(aimed: Throw, timing: Timing?) {
   claim Luck.release.calls.size == if old @can_throw and not was_behind() { 1 } else { 0 }
   claim before Luck.release(throw, wobble) { throw == aimed and wobble == swing.earned_by(timing) }
 
-  // That's the throw that's kept, among the bags as they lay, and its swing is over.
+  // That's the throw that's kept, among the bags as they lay. The ring and the line go by the same
+  // aim and timing, and its swing is over.
   claim every Luck.release returned flown {
     identical(keeping.current, Kept {
       ..old keeping.current,
@@ -53,8 +56,8 @@ pub fn throw_bag(aimed: Throw, timing: Timing?) {
     })
   }
 
-  // The ring shows that same wobble.
-  claim not Luck.release called or @last_wobble == swing.earned_by(timing)
+  claim not Luck.release called
+    or (last kept.save(saved) returned _ and identical(saved, keeping.current))
 
   if not @can_throw { return }
   keeping.change(next => {
@@ -68,17 +71,21 @@ pub fn throw_bag(aimed: Throw, timing: Timing?) {
 task rivals_turn {
   run while @phase == :rival_thinking
 
-  // It throws once, as it chose, with the wobble that's stated for it.
+  await reply(@opponent, keeping.current.bags)
+}
+
+fn reply(against: Rival, take lying: List<Bag>) {
+  // The rival throws once, as it chose, with the wobble that's stated for it.
   claim Luck.release.calls.size <= 1
   claim before Luck.release(throw, wobble) {
-    last thinking.think(against, _) returned reply
-      and against == old @opponent
-      and throw == reply
-      and wobble == against.wobble
+    last thinking.think(against) returned chosen and throw == chosen and wobble == against.wobble
   }
 
-  against = @opponent
-  aimed = await thinking.think(against, keeping.current.bags)
+  // That throw is kept, and nothing else changes with it.
+  claim before kept.save(saved) { last release(thrown) returned _ and identical(saved, thrown) }
+  claim not release called or kept.save returned _
+
+  aimed = await thinking.think(against, lying)
   await keeping.wait_for_swing_elsewhere()
   keeping.change(next => release(edit next, aimed, against.wobble))
 }
@@ -86,21 +93,30 @@ task rivals_turn {
 // Both sides throw through this, and differ only in their wobble.
 fn release(edit next: Kept, aimed: Throw, wobble: Wobble) {
   // A bag that's in the air gets no second try, and no other goes before it has landed.
-  proved require next.in_air is none
-  claim Luck.release.calls.size == 1
-  claim last Luck.release(aimed, wobble) returned flown
-    and identical(next, Kept { ..old next, in_air: flown })
+  claim Luck.release.calls.size == if (old next).in_air is none { 1 } else { 0 }
+  claim if (old next).in_air is none {
+    last Luck.release(aimed, wobble) returned flown
+      and identical(next, Kept { ..old next, in_air: flown })
+  } else {
+    identical(next, old next)
+  }
 
-  next.in_air = Luck.release(aimed, wobble)
+  if next.in_air is none { next.in_air = Luck.release(aimed, wobble) }
 }
 
 // A throw is shown only once it's kept, so nobody can see how it goes and then take it back.
 task land_bag {
   run while keeping.current.in_air is some(throw)
 
+  claim before fly_and_count(flown) { flown == throw }
+
+  await fly_and_count(throw)
+}
+
+fn fly_and_count(throw: Throw) {
   // It's flown as it was kept, among the bags as they lay.
   claim before motion.fly(flown, among) {
-    flown == old keeping.current.in_air and identical(among, old keeping.current.bags)
+    flown == throw and identical(among, old keeping.current.bags)
   }
 
   // The match is told where the bags lay once that landing was over.
@@ -110,14 +126,15 @@ task land_bag {
 
   // It stops being kept as in the air just when it's kept as counted, so it's counted once. It's
   // left uncounted only if another page has changed the match.
-  claim Match.record_throw.calls.size == if was_behind() { 0 } else { 1 }
+  claim Match.record_throw.calls.size == if succeeds and not was_behind() { 1 } else { 0 }
   claim before kept.save(saved) {
     last Match.record_throw(counted, _) returned _
       and saved.game == counted
       and saved.in_air is none
   }
 
-  claim was_behind()
+  claim fails
+    or was_behind()
     or (last motion.fly returned left
       and last kept.save(saved) returned _
       and identical(saved.bags, left))
@@ -267,11 +284,14 @@ fn end_swing(timing: Timing?) {
   claim @swinging is none
 
   held = @swinging else return
-  @swinging = none
-  if timing is not none { return throw_bag(held.aimed, timing) }
+  if timing is not none {
+    throw_bag(held.aimed, timing)
+  } else if keeping.current.mid_swing is not none {
+    // A busy page may hear of the letting go only after it has kept the swing.
+    keeping.change(next => next.mid_swing = none)
+  }
 
-  // A busy page may hear of the letting go only after it has kept the swing.
-  if keeping.current.mid_swing is not none { keeping.change(next => next.mid_swing = none) }
+  @swinging = none
 }
 
 // For when the match is replaced. The swing throws nothing.
@@ -294,8 +314,8 @@ task open_when_needed {
 }
 
 fn open_kept_match() {
-  // The page has what was read, and nothing that it was doing before.
-  claim keeping.read called and drop_turn called and @swinging is none
+  // The page has what was read, and drops all that it was doing.
+  claim keeping.read called and drop_everything called
 
   is_readable = keeping.read()
   drop_everything()
@@ -330,6 +350,8 @@ fn replace_match(opponent: Rival, hand: Hand) {
 }
 
 fn drop_everything() {
+  claim drop_turn called and @swinging is none
+
   drop_turn()
   drop_swing()
   @is_stand_in = false

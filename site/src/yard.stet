@@ -39,7 +39,10 @@ fn marks() -> Marks {
 
   // While a swung bag moves, the ring is the one that it was thrown with, whatever the hand is now.
   claim if keeping.current.last_timing is not none and play.phase == :players_bag_moving {
-    result.ring == Ring { aim: keeping.current.last_aim.spot, wobble: play.last_wobble }
+    result.ring == Ring {
+      aim: keeping.current.last_aim.spot,
+      wobble: swing.earned_by(keeping.current.last_timing),
+    }
   }
 
   of_phase = match play.phase {
@@ -73,8 +76,8 @@ fn marks_of_aim() -> Marks {
 
 // A steady hand's bag has none.
 fn earned_ring() -> Ring? {
-  if keeping.current.last_timing is none { return none }
-  Ring { aim: keeping.current.last_aim.spot, wobble: play.last_wobble }
+  timing = try keeping.current.last_timing
+  Ring { aim: keeping.current.last_aim.spot, wobble: timing.wobble() }
 }
 
 fn rivals_guide() -> Guide? {
