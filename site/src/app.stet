@@ -4,10 +4,12 @@ import ./aim
 import ./contest
 import ./controls
 import ./grip
+import ./hands
 import ./keeping
 import ./keys
 import ./luck { Chance, Luck }
 import ./motion
+import ./opening
 import ./painting
 import ./panels
 import ./play
@@ -21,15 +23,22 @@ claim never uses motion.fly except [play.land_bag]
 claim never uses contest.Match.record_throw except [play.land_bag]
 
 // Nor can one make the player's throw or end a swing, except in these ways.
-claim never uses play.throw_bag except [play.end_swing, play.throw_steadily, play.open_kept_match]
-claim never uses play.end_swing except [play.let_go, play.cut_off, play.time_swing]
+claim never uses play.throw_bag except [
+  hands.end_swing,
+  hands.throw_steadily,
+  opening.open_kept_match,
+]
+
+claim never uses hands.end_swing except [hands.let_go, hands.cut_off, hands.time_swing]
+claim never uses hands.drop_swing except [opening.open_kept_match, opening.replace_match]
 
 // Nor can one keep anything but the whole match, or change that except by these steps.
 claim never uses Storage.set except [keeping.change]
+claim never uses keeping.read except [opening.open_kept_match, opening.new_match]
 
 claim never uses keeping.change except [
-  play.throw_bag, play.rivals_turn, play.land_bag, play.score_round, play.change_hand,
-  play.keep_swing, play.end_swing, play.replace_match,
+  play.throw_bag, play.rivals_turn, play.land_bag, play.score_round, hands.change_hand,
+  hands.keep_swing, hands.end_swing, opening.replace_match,
 ]
 
 // Nor can one aim with the pointer, except in a drag.
@@ -48,7 +57,7 @@ view Page() {
     on.pointercancel={grip.cancel(event)}
     on.keyup={grip.lift_key(event)}
     on.keydown={grip.ignore_repeat(event)}
-    on.contextmenu={if play.swinging is not none { event.prevent_default() }}
+    on.contextmenu={if hands.swinging is not none { event.prevent_default() }}
   >
     <div class="lawn">
       <Board/>

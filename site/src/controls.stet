@@ -1,6 +1,8 @@
 // The controls that make a throw, score a round and change hands.
 import ./aim
 import ./grip
+import ./hands
+import ./opening
 import ./play
 import ./swing { Hand }
 
@@ -21,8 +23,8 @@ view HandSwitch() {
     for hand in Hand.all {
       <button
         aria-pressed={play.hand == hand}
-        on.click={play.change_hand(hand)}
-        on.pointerdown={if event.touch and play.swinging is not none { play.change_hand(hand) }}
+        on.click={hands.change_hand(hand)}
+        on.pointerdown={if event.touch and hands.swinging is not none { hands.change_hand(hand) }}
       >
         {hand.label}
       </button>
@@ -34,12 +36,12 @@ view HandSwitch() {
 view NextMove() {
   <div tabindex="-1" on.focus={Window.focus("next-move")}>
     if play.game.winner() is not none {
-      <button id="next-move" class="primary" on.click={play.play_again()}>"Play again"</button>
+      <button id="next-move" class="primary" on.click={opening.play_again()}>"Play again"</button>
     } else if play.game.round.is_complete() {
       <button id="next-move" class="primary" on.click={play.score_round()}>
         "Score the round"
       </button>
-    } else if play.hand == :swing or play.swinging is not none {
+    } else if play.hand == :swing or hands.swinging is not none {
       // A swing keeps its button through a change of hands, so that letting go isn't a click.
       <SwingButton/>
     } else {
@@ -48,7 +50,7 @@ view NextMove() {
         id="next-move"
         class="primary"
         aria-disabled={not play.can_throw}
-        on.click={play.throw_steadily(aim.aimed)}
+        on.click={hands.throw_steadily(aim.aimed)}
       >
         "Throw"
       </button>

@@ -1,32 +1,33 @@
 // The buttons, fingers and keys that begin a swing and end it.
 import browser
+import ./hands
 import ./play
 import ./swing { Holder }
 import ./throwing { Throw }
 
 pub fn press(event: PointerEvent, aimed: Throw) {
   // Button 0 is a mouse's main one, and also the touch of a finger or a pen.
-  claim if event.button != 0 { play.begin_swing never called }
+  claim if event.button != 0 { hands.begin_swing never called }
 
   if event.button == 0 {
-    play.begin_swing(aimed, :pointer(event.id), event.time_stamp)
+    hands.begin_swing(aimed, :pointer(event.id), event.time_stamp)
   }
 }
 
 pub fn press_key(event: KeyEvent, aimed: Throw) {
   // A key that's repeating was pressed earlier, when it may have done something else.
-  claim if event.repeat { play.begin_swing never called }
+  claim if event.repeat { hands.begin_swing never called }
 
   if not is_pressing_key(event) { return }
   event.prevent_default()
-  if not event.repeat { play.begin_swing(aimed, :key(event.code), event.time_stamp) }
+  if not event.repeat { hands.begin_swing(aimed, :key(event.code), event.time_stamp) }
 }
 
 // A screen reader or a voice can click with no press at all.
 pub fn click(event: PointerEvent) {
-  claim play.tell_to_hold.calls.size == if event.click_count == 0 { 1 } else { 0 }
+  claim hands.tell_to_hold.calls.size == if event.click_count == 0 { 1 } else { 0 }
 
-  if event.click_count == 0 { play.tell_to_hold() }
+  if event.click_count == 0 { hands.tell_to_hold() }
 }
 
 fn is_pressing_key(event: KeyEvent) -> Bool { event.key is " " | "Enter" }
@@ -36,7 +37,7 @@ pub fn ignore_repeat(event: KeyEvent) {
   if event.repeat and is_pressing_key(event) { event.prevent_default() }
 }
 
-pub fn lift(event: PointerEvent) { play.let_go(:pointer(event.id), event.time_stamp) }
+pub fn lift(event: PointerEvent) { hands.let_go(:pointer(event.id), event.time_stamp) }
 
 // With nothing focused, the page's handler gets a copy of a key's event, whose time is when the
 // copy was made. This is the time of the original.
@@ -58,7 +59,7 @@ pub fn lift_key(event: KeyEvent) {
     delay = copied.time_stamp - lifted
   }
 
-  play.let_go(:key(event.code), event.time_stamp - delay)
+  hands.let_go(:key(event.code), event.time_stamp - delay)
 }
 
 // While another of its buttons is down, a mouse reports the main one's release as a move.
@@ -68,11 +69,11 @@ pub fn slide(event: PointerEvent) {
 }
 
 pub fn cancel(event: PointerEvent) {
-  if play.swinging?.holder == Holder.pointer(event.id) { play.cut_off(event.time_stamp) }
+  if hands.swinging?.holder == Holder.pointer(event.id) { hands.cut_off(event.time_stamp) }
 }
 
 // Once the page has lost the focus, it may never hear of the letting go.
 pub fn watch_for_leaving() {
-  window.on_blur(_ => play.cut_off(play.now()))
-  window.on_pagehide(_ => play.leave())
+  window.on_blur(_ => hands.cut_off(play.now()))
+  window.on_pagehide(_ => hands.leave())
 }

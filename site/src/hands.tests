@@ -1,4 +1,3 @@
-// Choosing a hand, for a new match or in the middle of one.
 import test_tabs { BrowserTab, css, wait }
 import ./helpers {
   Grip, NoWobble, advice, all_in, all_out, before_swings, canvas, choose_rival, come_down,

@@ -1,6 +1,8 @@
 // What the page says about the match.
 import widgets/dialog
+import ./hands
 import ./keeping
+import ./opening
 import ./play
 import ./rival { Rival }
 import ./scoring { Side }
@@ -27,7 +29,7 @@ fn news_of_round() -> Text {
 }
 
 pub view Scoreboard() {
-  if play.is_stand_in {
+  if opening.is_stand_in {
     <small role="alert">"The old match couldn't be read. This one is new."</small>
   }
   <section class="scores">
@@ -51,7 +53,7 @@ pub view Scoreboard() {
 pub view SwingNews() {
   <div class="swing-news" aria-live="polite">
     if keeping.current.last_timing is some(timing) { <p>{timing.line()}</p> }
-    if play.was_too_short { <p class="hint">"Hold to swing, and let go on the mark"</p> }
+    if hands.was_too_short { <p class="hint">"Hold to swing, and let go on the mark"</p> }
   </div>
 }
 
@@ -111,7 +113,7 @@ pub view NewMatch() {
         for choice in Rival.all {
           <button
             on.click={
-              play.new_match(choice, @hand)
+              opening.new_match(choice, @hand)
               @is_open = false
             }
           >

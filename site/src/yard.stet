@@ -1,5 +1,6 @@
 // What the yard shows of the match: its bags, and the marks of the throw at hand.
 import ./aim
+import ./hands
 import ./keeping
 import ./motion
 import ./picture/bags { SeenBag }
@@ -19,7 +20,7 @@ pub live shown = Scene { bags: seen_bags(), marks: marks() }
 
 // Only a swing's marks move with the clock, so at other times the scene is left as it is.
 pub fn begin_frame(time: F64) {
-  if play.swinging is not none { @frame_time = time }
+  if hands.swinging is not none { @frame_time = time }
 }
 
 fn seen_bags() -> List<SeenBag> {
@@ -33,7 +34,8 @@ fn seen_bags() -> List<SeenBag> {
 
 fn marks() -> Marks {
   // During a swing, the ring is what letting go would earn.
-  claim if play.swinging is some(held) and swing.let_go(held.held_at(@frame_time)) is some(timing) {
+  claim if hands.swinging is some(held)
+      and swing.let_go(held.held_at(@frame_time)) is some(timing) {
     result.guide is some(guide) and guide.throw == held.aimed and guide.wobble == timing.wobble()
   }
 
@@ -46,7 +48,7 @@ fn marks() -> Marks {
   }
 
   of_phase = match play.phase {
-    :aiming if play.swinging is none => marks_of_aim()
+    :aiming if hands.swinging is none => marks_of_aim()
     :players_bag_moving => Marks { ring: earned_ring() }
     :rival_thinking => Marks { guide: rivals_guide() }
     // The guide stays until the bag's first frame.
@@ -54,7 +56,7 @@ fn marks() -> Marks {
     else => Marks {}
   }
 
-  held = play.swinging else return of_phase
+  held = hands.swinging else return of_phase
   time = held.held_at(@frame_time)
   guide = Guide { throw: held.aimed, wobble: swing.wobble_at(time), color: players_color }
   Marks { ..of_phase, guide, meter: Meter { aim: held.aimed.spot, held: time } }
