@@ -2,7 +2,6 @@
 // and nothing knows who threw, so a toss plays out alike for either side, in the rival's head and
 // in a replay.
 import ./bag { Bag }
-import ./board
 import ./contact
 import ./flight { Flight }
 import ./referee

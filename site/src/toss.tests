@@ -1,5 +1,6 @@
 import random { Rng }
 import ./bag { Bead }
+import ./board
 import ./helpers { bags_after, lies_after, throw_at }
 import ./throwing { Face, Spot }
 
