@@ -80,13 +80,21 @@ fn reply(against: Rival, take lying: List<Bag>) {
     last thinking.think(against) returned chosen and throw == chosen and wobble == against.wobble
   }
 
-  // That throw is kept, and nothing else changes with it.
-  claim before kept.save(saved) { last release(thrown) returned _ and identical(saved, thrown) }
-  claim not release called or kept.save returned _
-
   aimed = await thinking.think(against, lying)
   await keeping.wait_for_swing_elsewhere()
-  keeping.change(next => release(edit next, aimed, against.wobble))
+  throw_rivals_bag(aimed, against.wobble)
+}
+
+fn throw_rivals_bag(aimed: Throw, wobble: Wobble) {
+  // What leaves its hand is the throw that's kept, among the bags as they lay.
+  claim every Luck.release returned flown {
+    identical(keeping.current, Kept { ..old keeping.current, in_air: flown })
+  }
+
+  claim not Luck.release called
+    or (last kept.save(saved) returned _ and identical(saved, keeping.current))
+
+  keeping.change(next => release(edit next, aimed, wobble))
 }
 
 // Both sides throw through this, and differ only in their wobble.
@@ -125,15 +133,14 @@ fn fly_and_count(throw: Throw) {
 
   // It stops being kept as in the air just when it's kept as counted, so it's counted once. It's
   // left uncounted only if another page has changed the match.
-  claim Match.record_throw.calls.size == if succeeds and not was_behind() { 1 } else { 0 }
+  claim Match.record_throw.calls.size == if was_behind() { 0 } else { 1 }
   claim before kept.save(saved) {
     last Match.record_throw(counted, _) returned _
       and saved.game == counted
       and saved.in_air is none
   }
 
-  claim fails
-    or was_behind()
+  claim was_behind()
     or (last motion.fly returned left
       and last kept.save(saved) returned _
       and identical(saved.bags, left))
