@@ -1,8 +1,8 @@
 // The page as a whole, with its own luck.
 import test_tabs { css }
 import ./helpers {
-  blank_phone, canvas, choose_rival, open_with_steady_hand, scores, storage_key, take_turn, tallies,
-  wait_for_status,
+  blank_phone, canvas, choose_rival, hold, open_with_steady_hand, open_with_swing, scores, status,
+  storage_key, take_turn, tallies, wait_for_status, wait_for_turn,
 }
 
 with test_tabs
@@ -16,6 +16,18 @@ test "a player who throws every bag away loses the round by all that the rival h
   expect at_the_end[0] == "0 this round · 0 left"
   tab.click("Score the round")
   expect scores(tab) == ["0", "{at_the_end[1].cut(' ').0}"]
+}
+
+test "the first round in README.md goes as it's shown there" {
+  set_time_limit(120s)
+  tab = open_with_swing()
+  for _ in 0..4 {
+    hold(tab, 900ms)
+    wait_for_turn(tab)
+  }
+
+  expect tallies(tab) == ["8 this round · 0 left", "4 this round · 0 left"]
+  expect status(tab) == "You took the round by 4"
 }
 
 test "with the page's own luck, the same throw at the edge may stay on or fall off" {
