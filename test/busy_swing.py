@@ -2,7 +2,7 @@
 """A busy page hears of a press after it happened, which it never does in a page test."""
 import time
 
-from chromium import expect, expect_soon, open_browser
+from chromium import expect, expect_soon, open_browser, start_clock
 
 
 # Each of these gets ready to hold a swing, and gives what presses or lets go at a stated time.
@@ -57,22 +57,15 @@ def open_dialog(tab):
 
 def swing(browser, grip, move_focus, held_ms, tries=5):
     """Gives the swing's line. The focus moves at 300 ms, and the page is busy from 850 to 1,150."""
-    tab = browser.open_tab()
-    tab.run("localStorage.clear()")
-    tab.reload()
-    hold = grip(tab)
-    began = time.time()
-
-    def wait_until(ms):
-        time.sleep(max(0, began + ms / 1000 - time.time()))
-
+    tab = browser.open_new_match()
+    hold, at = grip(tab), start_clock()
+    began = at(0)
     hold(True, began)
-    wait_until(300)
+    at(300)
     move_focus(tab)
-    wait_until(850)
+    at(850)
     tab.send("Runtime.evaluate", expression=f"while (Date.now() < {1000 * began + 1150});")
-    wait_until(held_ms)
-    hold(False, began + held_ms / 1000)
+    hold(False, at(held_ms))
 
     # On a crowded machine this script can itself be too slow to let go in time.
     if time.time() > began + 1.15 and tries > 1:

@@ -29,6 +29,17 @@ def expect_soon(look, wanted, what):
     expect(found, wanted, what)
 
 
+def start_clock():
+    """Gives a function that waits until so many milliseconds from now, and gives that time."""
+    began = time.time()
+
+    def at(ms):
+        time.sleep(max(0, began + ms / 1000 - time.time()))
+        return began + ms / 1000
+
+    return at
+
+
 class Site(http.server.SimpleHTTPRequestHandler):
     def log_message(self, *_):
         pass
@@ -115,6 +126,12 @@ class Browser:
         tab = Tab(self, self.call("Target.attachToTarget", targetId=target, flatten=True))
         tab.resize(width, height, density)
         tab.open_game()
+        return tab
+
+    def open_new_match(self, **window):
+        tab = self.open_tab(**window)
+        tab.run("localStorage.clear()")
+        tab.reload()
         return tab
 
 

@@ -3,17 +3,10 @@
 import math
 import time
 
-from chromium import expect, expect_soon, open_browser
+from chromium import expect, expect_soon, open_browser, start_clock
 
 ADVICE = "Hold to swing, and let go on the mark"
 MAIN_BUTTON, RIGHT_BUTTON = 1, 2
-
-
-def open_new_match(browser, **window):
-    tab = browser.open_tab(**window)
-    tab.run("localStorage.clear()")
-    tab.reload()
-    return tab
 
 
 def players_bags(tab):
@@ -24,17 +17,6 @@ def players_bags(tab):
 
 def point(tab, kind, place, **details):
     tab.call("Input.dispatchMouseEvent", type=kind, x=place[0], y=place[1], **details)
-
-
-def start_clock():
-    """Gives a function that waits until so many milliseconds from now, and gives that time."""
-    began = time.time()
-
-    def at(ms):
-        time.sleep(max(0, began + ms / 1000 - time.time()))
-        return began + ms / 1000
-
-    return at
 
 
 def expect_swing(hold, line, what, tries=5):
@@ -54,7 +36,7 @@ def expect_swing(hold, line, what, tries=5):
 
 
 def check_click_with_no_press(browser):
-    tab = open_new_match(browser)
+    tab = browser.open_new_match()
     click_throw = "document.querySelector('button.primary').click()"
     tab.run(click_throw)
     expect_soon(lambda: tab.texts(".swing-news p"), [ADVICE], "the advice after a bare click")
@@ -77,7 +59,7 @@ def check_click_with_no_press(browser):
 
 def check_pen(browser):
     def hold():
-        tab = open_new_match(browser, width=390)
+        tab = browser.open_new_match(width=390)
         pen = {"pointerType": "pen", "button": "left", "clickCount": 1}
         point(tab, "mousePressed", (190, 250), **pen)
         point(tab, "mouseMoved", (205, 144), buttons=MAIN_BUTTON, **pen)
@@ -94,11 +76,12 @@ def check_pen(browser):
 
 def check_two_buttons(browser, is_hand_changed):
     def hold():
-        tab = open_new_match(browser)
+        tab = browser.open_new_match()
         throw, at = tab.middle_of("Throw"), start_clock()
 
         def use(kind, button, still_down, ms):
-            point(tab, kind, throw, button=button, buttons=still_down, clickCount=1, timestamp=at(ms))
+            when = at(ms)
+            point(tab, kind, throw, button=button, buttons=still_down, clickCount=1, timestamp=when)
 
         use("mousePressed", "left", MAIN_BUTTON, 0)
         if is_hand_changed:
