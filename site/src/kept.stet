@@ -1,4 +1,4 @@
-// The match as the browser keeps it from one visit to the next.
+// The match in its one shape, as the page plays it and as the browser keeps it between visits.
 import json { Json }
 import ./bag { Bag }
 import ./contest { Match }
